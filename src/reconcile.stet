@@ -1,0 +1,209 @@
+// Decides where each die of a lot went. Nothing here uses a port, so the same lot always gets the
+// same answer.
+
+// A die as its wafer map lists it. `is_bad` means that the map marked it bad.
+pub data Die { x: i16, y: i16, bin: u16, is_bad: Bool }
+
+pub type ScrapCause = scrapped | broken
+pub data Scrap { step: Text, cause: ScrapCause }
+pub data Wafer { name: Text, scrap: Scrap?, dies: List<Die> }
+pub data FinalTest { good: u32, failed: u32 }
+
+// What a lot's three kinds of file say, once they're lined up.
+pub data Evidence { wafers: List<Wafer>, final_test: FinalTest }
+
+// The maps and the traveler say which dies were scrapped or inked. Final test only says how many
+// met each other fate, so those are allocated among the dies that went to assembly.
+pub table Fate | basis: Str {
+  good         | "allocated"
+  scrapped     | "traced"
+  inked        | "traced"
+  failed       | "allocated"
+  unexplained  | "allocated"
+}
+
+// `fates[i]` is what became of `wafer.dies[i]`.
+pub data AttributedWafer { wafer: Wafer, fates: List<Fate> } where fates.size == wafer.dies.size
+
+pub type FlagReason = too_many_good | too_many_tested
+
+// `allowed` is how many dies were neither scrapped nor inked.
+pub data Flag { reason: FlagReason, allowed: Size, final_test: FinalTest }
+
+pub type Verdict = reconciled(List<AttributedWafer>) | flagged(Flag)
+
+// How many parts the maps and the traveler allow final test to have seen.
+spec fn parts_allowed(wafers: [Wafer]) -> Int {
+  wafers.sum(wafer => if wafer.scrap is none { wafer.dies.count(die => not die.is_bad) } else { 0 })
+}
+
+spec fn total(wafers: [AttributedWafer], wanted: Fate) -> Int {
+  wafers.sum(wafer => wafer.fates.count(fate => fate == wanted))
+}
+
+// A scrapped wafer's dies are all scrapped. Any other die is inked just if its map marked it bad.
+spec fn is_traced(wafer: Wafer, fates: [Fate]) -> Bool {
+  fates.size == wafer.dies.size and every i in 0..fates.size {
+    (fates[i] == :scrapped) == (wafer.scrap is not none)
+      and (fates[i] == :inked) == (wafer.scrap is none and wafer.dies[i].is_bad)
+  }
+}
+
+pub fn reconcile(lot: Evidence) -> Verdict uses nothing {
+  spec allowed = parts_allowed(lot.wafers)
+  spec reported = Int(lot.final_test.good) + Int(lot.final_test.failed)
+
+  claim (result is :flagged(_)) == (reported > allowed)
+  claim if result is :flagged(flag) {
+    flag.allowed == allowed
+      and flag.final_test == lot.final_test
+      and (flag.reason == :too_many_good) == (lot.final_test.good > allowed)
+  }
+
+  // Every die is still there, and has one fate.
+  claim if result is :reconciled(wafers) {
+    wafers.size == lot.wafers.size and every i in 0..wafers.size {
+      wafers[i].wafer == lot.wafers[i] and is_traced(lot.wafers[i], wafers[i].fates)
+    }
+  }
+
+  claim if result is :reconciled(wafers) {
+    total(wafers, :good) == lot.final_test.good
+      and total(wafers, :failed) == lot.final_test.failed
+      and total(wafers, :unexplained) == allowed - reported
+  }
+
+  // The harm: a yield review is never shown more good dies than could have been built.
+  claim if result is :reconciled(wafers) { total(wafers, :good) <= allowed }
+
+  FinalTest { good, failed } = lot.final_test
+  assembled = count_assembled(lot.wafers)
+  unexplained = Size.of(assembled - good - failed) else {
+    reason: FlagReason = if good > assembled { :too_many_good } else { :too_many_tested }
+    return :flagged(Flag { reason, allowed: assembled, final_test: lot.final_test })
+  }
+
+  whole = Shares { good, failed, unexplained }
+  var left = copy whole, attributed = List<AttributedWafer>()
+  for at, wafer in lot.wafers {
+    invariant left.size() == parts_allowed(lot.wafers[at..])
+    invariant total(attributed, :good) + left.good == good
+    invariant total(attributed, :failed) + left.failed == failed
+    invariant total(attributed, :unexplained) + left.unexplained == unexplained
+    invariant attributed.size == at and every i in 0..at {
+      attributed[i].wafer == lot.wafers[i] and is_traced(lot.wafers[i], attributed[i].fates)
+    }
+
+    attributed.push(AttributedWafer { wafer, fates: attribute(wafer, whole, edit left) })
+  }
+
+  :reconciled(attributed)
+}
+
+fn count_assembled(wafers: [Wafer]) -> Size {
+  claim result == parts_allowed(wafers)
+
+  wafers.sum(wafer => wafer.assembled())
+}
+
+fn Wafer.assembled(self) -> Size {
+  if @scrap is none { @dies.count(die => not die.is_bad) } else { 0 }
+}
+
+// Returns the fate of each of the wafer's dies. Those that went to assembly take theirs from
+// `left`.
+fn attribute(wafer: Wafer, whole: Shares, edit left: Shares) -> List<Fate> {
+  proved require left.size() >= wafer.assembled()
+  claim is_traced(wafer, result)
+  claim left.size() == (old left).size() - wafer.assembled()
+  claim result.count(fate => fate == :good) == old left.good - left.good
+  claim result.count(fate => fate == :failed) == old left.failed - left.failed
+  claim result.count(fate => fate == :unexplained) == old left.unexplained - left.unexplained
+
+  if wafer.scrap is not none { return List.filled(wafer.dies.size, Fate.scrapped) }
+
+  var fates = List<Fate>()
+  for at, die in wafer.dies {
+    invariant left.size() == (old left).size() - wafer.dies[..at].count(each => not each.is_bad)
+
+    fates.push(if die.is_bad { :inked } else { left.take_next(whole) })
+  }
+
+  fates
+}
+
+// How many of the dies that went to assembly meet each fate.
+data Shares { good: Size, failed: Size, unexplained: Size }
+
+spec fn Shares.size(self) -> Int { @good + @failed + @unexplained }
+
+// Takes one die from the share that's furthest behind. That spreads each fate evenly, so that no
+// wafer is blamed for a loss just because it comes last.
+fn Shares.take_next(edit self, whole: Shares) -> Fate {
+  proved require @size() > 0
+
+  good = Progress { left: @good, whole: whole.good }
+  failed = Progress { left: @failed, whole: whole.failed }
+  unexplained = Progress { left: @unexplained, whole: whole.unexplained }
+  if @good > 0 and not failed.is_behind(good) and not unexplained.is_behind(good) {
+    @good -= 1
+    :good
+  } else if @failed > 0 and not unexplained.is_behind(failed) {
+    @failed -= 1
+    :failed
+  } else {
+    @unexplained -= 1
+    :unexplained
+  }
+}
+
+data Progress { left: Size, whole: Size }
+
+// Whether this share's next die is due before the other's. A die is due at the middle of its part
+// of the share, which puts a lone loss in the middle of the lot.
+fn Progress.is_behind(self, other: Progress) -> Bool {
+  if @left == 0 { return false }
+  other.left == 0 or i128(2 * @left - 1) * other.whole > i128(2 * other.left - 1) * @whole
+}
+
+// How many dies met each fate. A `Size` can't be negative.
+pub data Counts {
+  started: Size = 0,
+  good: Size = 0,
+  scrapped: Size = 0,
+  inked: Size = 0,
+  failed: Size = 0,
+  unexplained: Size = 0,
+} where started == good + scrapped + inked + failed + unexplained
+
+pub fn count(wafers: [AttributedWafer]) -> Counts {
+  claim result.started == wafers.sum(each => each.wafer.dies.size)
+  claim result.good == total(wafers, :good)
+  claim result.scrapped == total(wafers, :scrapped)
+  claim result.inked == total(wafers, :inked)
+  claim result.failed == total(wafers, :failed)
+  claim result.unexplained == total(wafers, :unexplained)
+
+  Counts {
+    started: wafers.sum(each => each.wafer.dies.size),
+    good: count_fate(wafers, :good),
+    scrapped: count_fate(wafers, :scrapped),
+    inked: count_fate(wafers, :inked),
+    failed: count_fate(wafers, :failed),
+    unexplained: count_fate(wafers, :unexplained),
+  }
+}
+
+fn count_fate(wafers: [AttributedWafer], wanted: Fate) -> Size {
+  wafers.sum(wafer => wafer.fates.count(fate => fate == wanted))
+}
+
+// The counts are tested against their `where` as they're built. This shows that they always pass.
+pub proof fn every_die_is_counted_once(wafers: [AttributedWafer]) {
+  claim wafers.sum(each => each.wafer.dies.size)
+    == total(wafers, :good)
+      + total(wafers, :scrapped)
+      + total(wafers, :inked)
+      + total(wafers, :failed)
+      + total(wafers, :unexplained)
+}

@@ -1,0 +1,101 @@
+import random
+
+const one_die = "wafer,x,y,bin\nW1,0,0,1\n"
+const no_scrap = "step,scrapped,broken\netch,,\n"
+const no_parts = "good,failed\n0,0\n"
+
+fn source(name: Str, text: Str) -> Source { Source { name, content: copy text.bytes } }
+
+fn read_texts(maps: [Str], traveler: Str = no_scrap, final_test: Str = no_parts) -> Evidence {
+  read(Sources {
+    maps: maps.map(map => source("map.csv", map)),
+    traveler: source("traveler.csv", traveler),
+    final_test: source("test.csv", final_test),
+  })
+}
+
+fn reason(maps: [Str], traveler: Str = no_scrap, final_test: Str = no_parts) -> Text {
+  _ = read_texts(maps, traveler, final_test) catch e { return e.reason }
+  "accepted"
+}
+
+test "the three kinds of file are lined up" {
+  lot = read_texts(
+    ["wafer,x,y,bin\nW10,0,0,1\nW2,0,1,7\nW2,-1,1,1\nW2,5,0,0\n", "wafer,x,y,bin\nW3,0,0,1"],
+    "step,scrapped,broken\nlitho,,\netch,W3,W10\nreview,W10  W3,\n",
+    "good,failed\n1,2\n",
+  )
+
+  expect lot.wafers.map(wafer => wafer.name) == ["W2", "W3", "W10"]
+  expect lot.wafers[0].dies == [
+    Die { x: 5, y: 0, bin: 0, is_bad: true },
+    Die { x: -1, y: 1, bin: 1, is_bad: false },
+    Die { x: 0, y: 1, bin: 7, is_bad: true },
+  ]
+  expect lot.wafers[0].scrap is none
+  expect lot.wafers[1].scrap == Scrap { step: "etch", cause: :scrapped }
+  expect lot.wafers[2].scrap == Scrap { step: "etch", cause: :broken }
+  expect lot.final_test == FinalTest { good: 1, failed: 2 }
+}
+
+test "a map's result column overrides its bin" {
+  lot = read_texts(["wafer,x,y,bin,result\nW1,0,0,2,pass\nW1,1,0,1,fail\nW1,2,0,1,\nW1,3,0,2,\n"])
+  expect lot.wafers[0].dies.map(die => die.is_bad) == [false, true, false, true]
+}
+
+test "a spreadsheet's export is read" {
+  exported = "\u{feff}Bin, Wafer ,Tester,X,Y\r\n1, W1 ,\"t, 4\",0,0\r\n\r\n"
+  expect read_texts([exported]) == read_texts([one_die])
+}
+
+test "files that contradict each other are rejected" {
+  expect reason([one_die, one_die]) == "the maps list die (0, 0) of wafer W1 twice"
+  expect reason([one_die], "step,scrapped,broken\netch,W01,\n")
+    == "traveler.csv: wafer W01 is scrapped at etch, but has no map"
+}
+
+test "a malformed file is rejected, with its name" {
+  expect reason(["wafer,x,y,bin\n"]) == "the maps have no dies"
+  expect reason([one_die, ""]) == "map.csv: it's empty"
+  expect reason([one_die + "W1,1,0,seven\n"]) == "map.csv: bin: must be a whole number, on line 3"
+  expect reason([one_die + "W1,1\n"])
+    == "map.csv: a row has a different number of cells than the header, on line 3"
+  expect reason([one_die + each("W1,32768,0,1", "W1,1,0,-1", "W1,1,0,", "=W1,1,0,1", ",1,0,1")])
+    .starts_with("map.csv: ")
+  expect reason([one_die], "step,scrapped\netch,W1\n")
+    == "traveler.csv: broken: there's no column with this name, on line 2"
+  expect reason([one_die], "W1 was scrapped at etch\n") == "traveler.csv: it has no steps"
+  expect reason([one_die], final_test: "good,failed\n") == "test.csv: it has no counts"
+  expect reason([one_die], final_test: no_parts + "0,0\n") == "test.csv: it has more than one row"
+  expect reason([one_die], final_test: "good,failed\n-1,0\n")
+    == "test.csv: good: must be from 0 to 4294967295, on line 2"
+}
+
+test "a lot has at most 200 wafers" {
+  rows = List.filled_by(201, n => "W{n},0,0,1\n")
+  expect reason(["wafer,x,y,bin\n" + rows[..200].join("")]) == "accepted"
+  expect reason(["wafer,x,y,bin\n" + rows.join("")]) == "the maps have more than 200 wafers"
+}
+
+test "the order of the maps and their rows doesn't matter" (
+  places: List<(Bool, i16, i16)>,
+  seed: u32,
+) {
+  var rows: List<Text> = ["W9,0,0,1\n"], rng = random.new(seed)
+  for (is_first, x, y) in places {
+    rows.push_unique("W{if is_first { 1 } else { 2 }},{x},{y},{(Int(x) + y).floor_mod(3)}\n")
+  }
+
+  in_order = read_texts(["wafer,x,y,bin\n" + rows.join("")])
+  expect in_order.wafers.sum(wafer => wafer.dies.size) == rows.size
+
+  rng.shuffle(edit rows)
+  cut = rng.below(rows.size)
+  halves = ["wafer,x,y,bin\n" + rows[..cut].join(""), "wafer,x,y,bin\n" + rows[cut..].join("")]
+  expect read_texts([halves[0], halves[1]]) == in_order
+}
+
+test "no bytes cause a panic" (map: List<u8>, traveler: Text, final_test: Text) {
+  _ = read_maps([Source { name: "map.csv", content: concat([one_die, map]) }]) catch _ {}
+  _ = reason([one_die], no_scrap + traveler, "good,failed\n" + final_test)
+}

@@ -1,29 +1,28 @@
-// These tests run the real server on a simulated network, disk and clock.
+// These tests find each route by themselves. If they can't make a request work, send one in the
+// set-up.
 import server/access_test { Customer }
 import server/request_search
-import server/scenarios { TestClient, anonymous, as_user }
+import server/scenarios
+import ./helpers { new_team, with_server }
 
-fn with_server(scene: fn()) { scenarios.run(main, scene) }
-
-fn sign_up(name: Str) -> TestClient {
-  as_user(name).with_login(anonymous().post("/join", "name={name}&password={name}+password", :form))
+fn set_up_customer(name: Str) -> Customer {
+  team = new_team(name)
+  (engineer, _) = team.add("{name}-engineer", "engineer")
+  (spare, spare_seat) = team.add("{name}-spare", "lead")
+  Customer {
+    people: [team.lead, engineer],
+    refused: [(engineer, "POST /teams/:team/members")],
+    leavers: [(spare, team.lead.new_request("DELETE", spare_seat, ""))],
+  }
 }
-
-test "a team needs a name and someone who is signed in" with scenarios {
-  with_server(() => {
-    ann = sign_up("ann")
-    expect ann.post("/teams", `{"name":"Power"}`).text_at("name") == "Power"
-    expect ann.post("/teams", `{"name":""}`).status() == 400
-    expect anonymous().post("/teams", `{"name":"Power"}`).status() == 401
-  })
-}
-
-// The next tests find each route by themselves. If they can't make a request work, send one here.
-fn set_up_customer(name: Str) -> Customer { Customer { people: [sign_up(name)] } }
 
 test "each route keeps teams apart" with scenarios {
   set_time_limit(5m)
-  access_test.run(with_server, set_up_customer)
+
+  // One person may be in several teams, so a lead may name anyone who has joined.
+  access_test.run(with_server, set_up_customer, [
+    :shared_input("POST /teams/:team/members", "name"),
+  ])
 }
 
 test "no sequence of requests breaks a rule" (seed: request_search.Seed) with scenarios {

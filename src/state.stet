@@ -7,8 +7,27 @@ import server/store
 pub type TeamName = Text where 1 <= it.char_count() <= 80
 pub data Team { name: TeamName }
 
-pub type State { pub teams: store.Table<Text, Private<Team>> = store.Table() }
+pub type Role = lead | engineer
+pub data SeatIndexes { member: store.Index<Text>, led_team: store.Index<Text> }
+
+pub SeatIndexes is store.Indexes<(Text, Text), Role> {
+  fn add_keys(edit self, key: (Text, Text), role: Role) {
+    (team, member) = key
+    @member.add(member)
+    if role is :lead { @led_team.add(team) }
+  }
+}
+
+// A `Private` row belongs to a team, and can only be read through access.stet.
+pub type State {
+  pub teams: store.Table<Text, Private<Team>> = store.Table(),
+  // by team and member
+  pub seats: store.Table<(Text, Text), Role, store.InMemory, SeatIndexes> = store.Table(),
+}
+
 pub State is store.Tables
+
+pub fn State.has_lead(self, team: Str) -> Bool { @seats.count_by(it => it.led_team, team) > 0 }
 
 pub const database = saved_state.Database<State>.new()
 
@@ -18,11 +37,22 @@ pub State is saved_state.Stored {
   // This runs after every change, whichever route or job made it. If a rule is broken, nothing is
   // saved.
   fn rules(before: State, after: State, edit tx: Tx) {
-    State { teams } = after  // A new table won't compile until it's listed here.
+    State { teams, seats } = after  // A new table won't compile until it's listed here.
 
     // A row's owner decides who can read it.
     teams_own_themselves =
       teams.all_changes(before.teams, (id, _, row) => row is some(team) and team.owner == id)
     tx.guard_rule("a team's row belongs to that team, and is kept", teams_own_themselves)
+
+    seated_by_lead = seats.all_changes(before.seats, ((team, member), _, role) => {
+      is_founding = member == tx.user_id and not before.teams.has(team)
+      is_leaving = member == tx.user_id and role is none
+      is_founding or is_leaving or before.seats.get((team, tx.user_id)) is some(:lead)
+    })
+
+    tx.guard_rule("only a lead decides who is in a team", seated_by_lead)
+
+    keeps_lead = seats.all_changes(before.seats, ((team, _), _, _) => after.has_lead(team))
+    tx.guard_rule("a team always has a lead", keeps_lead)
   }
 }

@@ -14,3 +14,24 @@ test "a team's row belongs to that team" {
   expect is_allowed(State {}, "ann", state => state.teams.insert("red", row))
   expect not is_allowed(State {}, "ann", state => state.teams.insert("blue", row))
 }
+
+// Ann leads the red team, and Bo is an engineer in it.
+fn red_team() -> State {
+  var state = State {}
+  state.teams.insert("red", Private("red", Team { name: "Red" }))
+  state.seats.insert(("red", "ann"), :lead)
+  state.seats.insert(("red", "bo"), :engineer)
+  state
+}
+
+test "only a lead decides who is in a team" {
+  expect is_allowed(red_team(), "ann", state => state.seats.put(("red", "cy"), :engineer))
+  expect is_allowed(red_team(), "bo", state => state.seats.remove(("red", "bo")))
+  expect not is_allowed(red_team(), "bo", state => state.seats.put(("red", "bo"), :lead))
+  expect not is_allowed(red_team(), "cy", state => state.seats.put(("red", "cy"), :engineer))
+}
+
+test "a team always has a lead" {
+  expect not is_allowed(red_team(), "ann", state => state.seats.remove(("red", "ann")))
+  expect not is_allowed(red_team(), "ann", state => state.seats.put(("red", "ann"), :engineer))
+}

@@ -1,0 +1,42 @@
+// Who may do what. Handlers look inside rows only through these functions, and don't test the
+// caller themselves.
+import error
+import server/http { SignedIn }
+import server/private_rows { Private, Reader }
+import ./state { Role, State }
+
+pub type Action = see_team | manage_team
+
+table may(role: Role, action: Action) -> Bool {
+  :lead     | _            => true
+  :engineer | :manage_team => false
+  :engineer | :see_team    => true
+}
+
+// Shows that the caller may do what they asked to in one team.
+pub check Viewer { reader: Reader }
+
+// A stranger gets 404, as if the team didn't exist.
+pub fn admit(state: State, caller: SignedIn<Text>, team: Str, action: Action) -> Viewer {
+  claim if succeeds {
+    result.reader.owner == team
+      and state.seats.row((team, caller.id)) is some(role)
+      and may(role, action)
+  }
+
+  role = error.found(state.seats.get((team, caller.id)))
+  if not may(role, action) { fail error.forbidden(code: "not_allowed") }
+  Viewer { reader: private_rows.read_as(team) }
+}
+
+// Anyone may leave a team, but only a lead may remove someone else.
+pub fn admit_removal(state: State, caller: SignedIn<Text>, team: Str, member_id: Str) -> Viewer {
+  admit(state, caller, team, if member_id == caller.id { :see_team } else { :manage_team })
+}
+
+pub fn Viewer.team(self) -> Str { @reader.owner }
+
+// Fails with 404 unless there's a row, and it belongs to the viewer's team.
+pub fn Viewer.open<Row: Copy + Owned>(self, stored: Private<Row>?) -> Row {
+  error.found(stored?.read(@reader))
+}

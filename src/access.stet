@@ -3,14 +3,22 @@
 import error
 import server/http { SignedIn }
 import server/private_rows { Private, Reader }
+import ./lot { Lot }
 import ./state { Role, State }
 
-pub type Action = see_team | manage_team
+pub type Action =
+  | see_team
+  | manage_team
+  | upload_lot
+  | read_summary
+  | list_lots
+  | read_files
+  | delete_lot
 
 table may(role: Role, action: Action) -> Bool {
   :lead     | _            => true
   :engineer | :manage_team => false
-  :engineer | :see_team    => true
+  :engineer | _            => true
 }
 
 // Shows that the caller may do what they asked to in one team.
@@ -36,7 +44,18 @@ pub fn admit_removal(state: State, caller: SignedIn<Text>, team: Str, member_id:
 
 pub fn Viewer.team(self) -> Str { @reader.owner }
 
+// The key of one of the team's lots.
+pub fn Viewer.key(self, name: Str) -> (Text, Text) { (@team(), name) }
+
+// Returns none if the row belongs to another team.
+pub fn Viewer.read<Row: Copy + Owned>(self, stored: Private<Row>) -> Row? { stored.read(@reader) }
+
 // Fails with 404 unless there's a row, and it belongs to the viewer's team.
 pub fn Viewer.open<Row: Copy + Owned>(self, stored: Private<Row>?) -> Row {
   error.found(stored?.read(@reader))
+}
+
+pub fn lot(state: State, caller: SignedIn<Text>, team: Str, name: Str, action: Action) -> Lot {
+  viewer = admit(state, caller, team, action)
+  viewer.open(state.lots.get(viewer.key(name)))
 }

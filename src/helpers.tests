@@ -27,3 +27,43 @@ pub fn TestTeam.add(self, name: Str, role: Str) -> (TestClient, Text) {
   member = sign_up(name)
   (member, "{@path}/members/{@set_role(name, role).text_at("id")}")
 }
+
+// Three wafers of four dies. W2 is broken and two other dies are inked, so six go to assembly.
+pub const maps = """
+  wafer,x,y,bin
+  W1,0,0,1
+  W1,1,0,1
+  W1,0,1,7
+  W1,1,1,1
+  W2,0,0,7
+  W2,1,0,1
+  W2,0,1,9
+  W2,1,1,1
+  W3,0,0,1
+  W3,1,0,1
+  W3,0,1,1
+  W3,1,1,9
+  """
+
+pub const traveler = "step,scrapped,broken\nlitho,,\nbackgrind,,W2\n"
+
+// Each part of the form is its name and a file's text.
+pub fn put_form(client: TestClient, path: Str, parts: [(Str, Str)]) -> Reply {
+  var body = ""
+  for (name, text) in parts {
+    body.add(
+      "--cut\r\nContent-Disposition: form-data; name=\"{name}\"; filename=\"{name}.csv\"\r\n"
+    )
+    body.add("\r\n{text}\r\n")
+  }
+
+  client.with_header("content-type", "multipart/form-data; boundary=cut")
+    .call_with_bytes("PUT", path, body + "--cut--\r\n")
+}
+
+pub fn put_lot(client: TestClient, path: Str, good: Int = 3, failed: Int = 2) -> Reply {
+  final_test = "good,failed\n{good},{failed}\n"
+  put_form(client, path, [("map", maps), ("traveler", traveler), ("final_test", final_test)])
+}
+
+pub fn TestTeam.lot(self, name: Str) -> Text { "{@path}/lots/{name}" }

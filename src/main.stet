@@ -13,7 +13,9 @@ import server/saved_state
 import ./access
 import ./accounts
 import ./state { database }
+import ./summaries
 import ./teams
+import ./uploads
 
 // A team's rows can only be read for someone whom `access.admit` has let in.
 claim never uses private_rows.read_as except [access.admit]
@@ -21,6 +23,8 @@ claim never uses private_rows.read_as except [access.admit]
 fn add_routes(edit router: http.Router<Text>) {
   accounts.add_routes(edit router)
   teams.add_routes(edit router)
+  uploads.add_routes(edit router)
+  summaries.add_routes(edit router)
   router.health("/healthz", () => true)
 }
 
@@ -33,11 +37,11 @@ fn main() {
   system.private_file_modes()  // so that this machine's other users can't read what it saves
   host = settings.host("HOST") else "127.0.0.1"
   port = settings.port("PORT") else 8080
-  http_config = http.Config { max_body: 65_536, logged_params: ["team", "id"] }
+  http_config = http.Config { max_body: 65_536, logged_params: ["team", "name", "id"] }
 
   // Check the settings first, since opening the data may upgrade it, and that can't be undone.
   http_config.validate(host)
-  with saved_state.Store = database.open() {
+  with saved_state.Store = database.open(saved_state.Options { files: uploads.quota }) {
     cores.each(config.core_count(port), _ => {
       http.serve(
         host,

@@ -2,13 +2,23 @@
 // set-up.
 import server/access_test { Customer }
 import server/request_search
-import server/scenarios
-import ./helpers { new_team, with_server }
+import server/scenarios { Reply, TestClient }
+import ./helpers { new_team, put_form, with_server }
+
+// A leak is recognized by the customer's name, so each file has it.
+fn put_named_lot(client: TestClient, path: Str, name: Str) -> Reply {
+  put_form(client, path, [
+    ("map", "wafer,x,y,bin\n{name}-1,0,0,1\n{name}-2,0,0,1\n"),
+    ("traveler", "step,scrapped,broken\n{name}-etch,{name}-1,\n"),
+    ("final_test", "good,failed,tester\n1,0,{name}\n"),
+  ])
+}
 
 fn set_up_customer(name: Str) -> Customer {
   team = new_team(name)
   (engineer, _) = team.add("{name}-engineer", "engineer")
   (spare, spare_seat) = team.add("{name}-spare", "lead")
+  expect put_named_lot(team.lead, team.lot("{name}-lot"), name).status() == 202
   Customer {
     people: [team.lead, engineer],
     refused: [(engineer, "POST /teams/:team/members")],

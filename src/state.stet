@@ -3,6 +3,7 @@
 import server/private_rows { Private }
 import server/saved_state { Tx }
 import server/store
+import ./lot { Lot }
 
 pub type TeamName = Text where 1 <= it.char_count() <= 80
 pub data Team { name: TeamName }
@@ -23,6 +24,7 @@ pub type State {
   pub teams: store.Table<Text, Private<Team>> = store.Table(),
   // by team and member
   pub seats: store.Table<(Text, Text), Role, store.InMemory, SeatIndexes> = store.Table(),
+  pub lots: store.Table<(Text, Text), Private<Lot>> = store.Table(),  // by team and name
 }
 
 pub State is store.Tables
@@ -33,11 +35,12 @@ pub const database = saved_state.Database<State>.new()
 
 pub State is saved_state.Stored {
   keeps_members = true
+  keeps_files = true
 
   // This runs after every change, whichever route or job made it. If a rule is broken, nothing is
   // saved.
   fn rules(before: State, after: State, edit tx: Tx) {
-    State { teams, seats } = after  // A new table won't compile until it's listed here.
+    State { teams, seats, lots } = after  // A new table won't compile until it's listed here.
 
     // A row's owner decides who can read it.
     teams_own_themselves =
@@ -54,5 +57,9 @@ pub State is saved_state.Stored {
 
     keeps_lead = seats.all_changes(before.seats, ((team, _), _, _) => after.has_lead(team))
     tx.guard_rule("a team always has a lead", keeps_lead)
+
+    lots_stay_in_team =
+      lots.all_changes(before.lots, ((team, _), _, row) => (row?.owner else team) == team)
+    tx.guard_rule("a lot belongs to the team that it's filed under", lots_stay_in_team)
   }
 }

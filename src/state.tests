@@ -1,5 +1,7 @@
 // These tests break each rule in `State.rules` on purpose. The routes never do, so nothing else
 // would notice if a rule were weakened or removed.
+import server/attachments
+import ./lot { FileKind, LotFile, LotFiles }
 
 // Returns whether the rules let `user_id` make this edit to `before`.
 fn is_allowed(before: State, user_id: Str, make_edit: fn(edit State)) -> Bool {
@@ -34,4 +36,25 @@ test "only a lead decides who is in a team" {
 test "a team always has a lead" {
   expect not is_allowed(red_team(), "ann", state => state.seats.remove(("red", "ann")))
   expect not is_allowed(red_team(), "ann", state => state.seats.put(("red", "ann"), :engineer))
+}
+
+fn new_lot(contents: Str = "") -> Lot {
+  all = FileKind.all.map(kind => LotFile {
+    kind,
+    name: "a.csv",
+    file: attachments.fake_file(contents),
+  })
+
+  Lot {
+    upload_id: contents,
+    uploaded_at: Moment.epoch(),
+    uploaded_by: "ann",
+    files: LotFiles { all },
+  }
+}
+
+test "a lot belongs to the team that it's filed under" {
+  row = Private("red", new_lot())
+  expect is_allowed(red_team(), "ann", state => state.lots.put(("red", "A1"), row))
+  expect not is_allowed(red_team(), "ann", state => state.lots.put(("blue", "A1"), row))
 }

@@ -1,0 +1,28 @@
+// What's stored about a lot.
+import server/attachments
+import ./lot_files
+
+pub type FileKind = map | traveler | final_test
+pub data LotFile { kind: FileKind, name: Text, file: attachments.File }
+
+// In the order that they were sent.
+pub data LotFiles { all: List<LotFile> } where is_complete(all.map(file => file.kind))
+
+pub fn is_complete(kinds: [FileKind]) -> Bool {
+  1 <= kinds.count(kind => kind is :map) <= lot_files.max_wafers
+    and kinds.count(kind => kind is :traveler) == 1
+    and kinds.count(kind => kind is :final_test) == 1
+}
+
+// Compares the files' contents, whatever their names and their order.
+pub fn LotFiles.is_same_as(self, other: LotFiles) -> Bool {
+  @fingerprints() == other.fingerprints()
+}
+
+fn LotFiles.fingerprints(self) -> List<Text> {
+  @all.map(each => "{each.kind.name} {each.file.sha256}").sorted()
+}
+
+// `upload_id` tells apart the uploads that have had this lot's name. `uploaded_by` is a caller's
+// id.
+pub data Lot { upload_id: Text, uploaded_at: Moment, uploaded_by: Text, files: LotFiles }

@@ -1,0 +1,61 @@
+// The routes that sum up a team's lots.
+import format
+import json { Json }
+import server/http { Request, SignedIn }
+import server/verbs { Verbs }
+import ./access
+import ./lot { FileKind, Lot }
+import ./state { database }
+
+pub fn add_routes(edit router: http.Router<Text>) {
+  router.read("GET /teams/:team/lots", list)
+  router.read("GET /teams/:team/lots/:name", show)
+}
+
+pub data Summary { lot: Text, uploaded_at: Moment, uploaded_by: Text }
+pub data FileView { number: Int, kind: FileKind, name: Text, bytes: Int, sha256: Text }
+pub data Detail { summary: format.Flat<Summary>, files: List<FileView> }
+pub Detail is Json
+
+fn summarize(name: Str, stored: Lot) -> Summary {
+  Summary { lot: name, uploaded_at: stored.uploaded_at, uploaded_by: stored.uploaded_by }
+}
+
+pub fn detail(name: Str, stored: Lot) -> Detail {
+  var files = List<FileView>()
+  for at, each in stored.files.all {
+    files.push(FileView {
+      number: at + 1,
+      kind: each.kind,
+      name: each.name,
+      bytes: each.file.blob.size,
+      sha256: each.file.sha256,
+    })
+  }
+
+  Detail { summary: format.Flat { value: summarize(name, stored) }, files }
+}
+
+fn show(caller: SignedIn<Text>, request: Request, team: Str, name: Str) -> Detail {
+  database.read(
+    request,
+    state => detail(name, access.lot(state, caller, team, name, :read_summary)),
+  )
+}
+
+type PageSize = Int where 1 <= it <= 500
+data Wanted is http.Query { from: Text = "", limit: PageSize = 100 }
+data LotPage is Json { lots: List<Summary>, next: Text? }
+
+fn list(caller: SignedIn<Text>, request: Request, team: Str, wanted: Wanted) -> LotPage {
+  database.read(request, state => {
+    viewer = access.admit(state, caller, team, :list_lots)
+    page = state.lots.all()
+      .under(viewer.team())
+      .page(wanted.from, wanted.limit, ((_, name), row) => {
+        summarize(name, try viewer.read(row))
+      })
+
+    LotPage { lots: page.items, next: page.next }
+  })
+}

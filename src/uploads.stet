@@ -1,0 +1,134 @@
+// The routes that take in a lot's files, hand them back and delete them.
+import error
+import multipart
+import server/attachments
+import server/http { Request, Response, SignedIn }
+import server/private_rows { Private }
+import server/rules
+import server/saved_state { Tx }
+import server/verbs { Verbs }
+import ./access { Viewer }
+import ./lot { FileKind, Lot, LotFile, LotFiles }
+import ./lot_files { Name }
+import ./state { database, State }
+import ./summaries
+
+// Each team's quota. Its lots are kept in memory, and their files on disk.
+const max_lots = 20_000
+
+pub const quota = attachments.Options {
+  max_bytes_per_owner: 100 << 30,
+  max_files_per_owner: 1_000_000,
+}
+
+const upload_limits = http.Options {
+  max_body: 64 << 20,
+  time_limit: 5m,
+  cpu: 2s,
+  memory: 512 << 20,
+}
+
+pub fn add_routes(edit router: http.Router<Text>) {
+  router.with(upload_limits, group => group.write("PUT /teams/:team/lots/:name", upload))
+  router.stream("GET /teams/:team/lots/:name/files/:number", download)
+  router.write("DELETE /teams/:team/lots/:name", delete)
+}
+
+fn upload(caller: SignedIn<Text>, team: Str, name: Name, form: multipart.Form) -> Response {
+  // This keeps a stranger's files off the disk. The change below checks again.
+  _ = access.admit(database.state(), caller, team, :upload_lot)
+
+  kinds = kinds_of(form)
+  contents = form.files.map(file => file.content[..])
+  attachments.create_many(
+    rules.caller(caller),
+    team,
+    database.upload_folder(),
+    contents,
+    database,
+    (state, tx, stored) => {
+      files = List.filled_by(stored.size, at => {
+        LotFile { kind: kinds[at], name: form.files[at].header.client_file_name, file: stored[at] }
+      })
+
+      save(edit state, edit tx, access.admit(state, caller, team, :upload_lot), name, LotFiles {
+        all: files,
+      })
+    },
+  )
+}
+
+// Returns the kind of each of the form's files. It refuses a part that it doesn't know, since a map
+// that was skipped would change the lot's numbers.
+fn kinds_of(form: multipart.Form) -> List<FileKind> {
+  error.check(form.fields.all.is_empty(), "Every part has to be a file.", code: "bad_form")
+  var kinds = List<FileKind>()
+  for file in form.files {
+    error.check(
+      file.header.client_file_name.size <= 255,
+      "A file's name is too long.",
+      code: "bad_form",
+    )
+    kinds.push(
+      FileKind.from_name(file.header.field_name) else fail error.bad_request(
+        "A part has to be named map, traveler or final_test.",
+        code: "bad_form",
+      )
+    )
+  }
+
+  error.check(
+    lot.is_complete(kinds),
+    "Send 1 to {lot_files.max_wafers} maps, one traveler and one final_test.",
+    code: "bad_form",
+  )
+
+  kinds
+}
+
+// Sending the same files again changes nothing, so a script can always retry.
+fn save(edit state: State, edit tx: Tx, viewer: Viewer, name: Str, files: LotFiles) -> Response {
+  key = viewer.key(name)
+  if state.lots.has(key) {
+    existing = viewer.open(state.lots.get(key))
+    if existing.files.is_same_as(files) {
+      return http.json_of(200, summaries.detail(name, existing))
+    }
+
+    fail error.conflict("That lot has other files. Delete it first.", code: "lot_exists")
+  } else if state.lots.count_under(viewer.team()) >= max_lots {
+    fail error.conflict("The team has too many lots.", code: "too_many_lots")
+  }
+
+  new = Lot { upload_id: tx.new_id(), uploaded_at: tx.now, uploaded_by: tx.user_id, files }
+  state.lots.put(key, Private(viewer.team(), new))
+  http.json_of(202, summaries.detail(name, new))
+}
+
+fn download(
+  caller: SignedIn<Text>,
+  edit out: http.Stream,
+  request: Request,
+  team: Str,
+  name: Str,
+  number: Size,
+) {
+  found = database.read(request, state => access.lot(state, caller, team, name, :read_files))
+  wanted = error.found(found.files.all.get(number - 1))
+  attachments.send(
+    request,
+    database.upload_folder(),
+    wanted.file,
+    "text/csv",
+    wanted.name,
+    edit out,
+  )
+}
+
+fn delete(caller: SignedIn<Text>, request: Request, team: Str, name: Str) -> Response {
+  database.write(request, caller, (state, _) => {
+    _ = access.lot(state, caller, team, name, :delete_lot)
+    state.lots.remove((team, name))
+    http.empty(204)
+  })
+}

@@ -1,0 +1,79 @@
+import tasks
+import server/scenarios { count_files_containing, becomes_true, power_loss, start }
+import ./helpers { maps, new_team, put_form, put_lot, traveler, with_server }
+
+with scenarios
+
+const counts = "good,failed\n3,2\n"
+
+test "a lot's files are kept as they were sent, through a power failure" {
+  with_server(() => {
+    team = new_team("ann")
+    expect put_lot(team.lead, team.lot("A1")).status() == 202
+
+    power_loss()
+    start([])
+    expect team.lead.get(team.lot("A1")).text_at("files.1.kind") == "traveler"
+    expect team.lead.get(team.lot("A1/files/1")).body == maps
+    expect team.lead.get(team.lot("A1/files/2")).body == traveler
+    for number in [0, 4] {
+      expect team.lead.get(team.lot("A1/files/{number}")).status() == 404
+    }
+  })
+}
+
+test "a form with a part that's missing, repeated or unknown is refused" {
+  with_server(() => {
+    team = new_team("ann")
+    map = ("map", maps)
+    steps = ("traveler", traveler)
+    tested = ("final_test", counts)
+    (client, path) = (team.lead, team.lot("A1"))
+    expect put_form(client, path, [steps, tested]).status() == 400
+    expect put_form(client, path, [map, tested]).status() == 400
+    expect put_form(client, path, [map, steps, tested, tested]).status() == 400
+    expect put_form(client, path, [map, ("maps", maps), steps, tested]).status() == 400
+    expect put_lot(client, team.lot("A%201")).status() == 404
+    expect client.get("{team.path}/lots").int_at("lots.size") == 0
+  })
+}
+
+test "the same files may be sent again, but others only once the lot is deleted" {
+  with_server(() => {
+    team = new_team("ann")
+    (client, path) = (team.lead, team.lot("A1"))
+    first = put_lot(client, path)
+    again = put_form(client, path, [("final_test", counts), ("traveler", traveler), ("map", maps)])
+    expect again.status() == 200 and again.json_at("files") == first.json_at("files")
+    expect put_lot(client, path, good: 4).status() == 409
+
+    expect client.delete(path).status() == 204
+    expect client.get(path).status() == 404
+    expect becomes_true(1m, () => count_files_containing("W3,1,1,9") == 0)
+    expect put_lot(client, path, good: 4).status() == 202
+  })
+}
+
+test "when two uploads of one lot race, only one is kept" {
+  with_server(() => {
+    team = new_team("ann")
+    replies = simulate(only: [], () => {
+      tasks.map_index(2, good => put_lot(team.lead, team.lot("A1"), good))
+    })
+
+    winner = replies.find_where(reply => reply.status() == 202) else panic("neither was accepted")
+    expect replies[1 - winner].status() == 409
+    expect team.lead.get(team.lot("A1/files/3")).body == "good,failed\n{winner},2\n"
+  })
+}
+
+test "lots are listed by name, a page at a time" {
+  with_server(() => {
+    team = new_team("ann")
+    for name in ["C", "A", "B"] { _ = put_lot(team.lead, team.lot(name)) }
+    first = team.lead.get("{team.path}/lots?limit=2")
+    expect first.int_at("lots.size") == 2 and first.text_at("lots.0.lot") == "A"
+    rest = team.lead.get("{team.path}/lots?from={first.text_at("next")}")
+    expect rest.int_at("lots.size") == 1 and rest.text_at("lots.0.lot") == "C"
+  })
+}

@@ -2,9 +2,11 @@
 // caller themselves.
 import error
 import server/http { SignedIn }
+import server/jobs
 import server/private_rows { Private, Reader }
 import ./lot { Lot }
 import ./state { Role, State }
+import ./worker { Ticket }
 
 pub type Action =
   | see_team
@@ -58,4 +60,15 @@ pub fn Viewer.open<Row: Copy + Owned>(self, stored: Private<Row>?) -> Row {
 pub fn lot(state: State, caller: SignedIn<Text>, team: Str, name: Str, action: Action) -> Lot {
   viewer = admit(state, caller, team, action)
   viewer.open(state.lots.get(viewer.key(name)))
+}
+
+// Returns the upload that a job is for, if it's still waiting. Only the queue can make a Job.
+pub fn queued_lot(state: State, job: jobs.Job<Ticket>) -> Lot? {
+  claim if result is some(found) {
+    found.upload_id == job.value.upload_id and found.status is :queued
+  }
+
+  stored = try state.lots.get((job.value.team, job.value.lot))
+  found = try stored.read(private_rows.read_as(job.value.team))
+  if found.upload_id == job.value.upload_id and found.status is :queued { found } else { none }
 }

@@ -1,6 +1,6 @@
 // What the scenes share. They run the real server on a simulated network, disk and clock.
 import json
-import server/scenarios { Reply, TestClient, anonymous, as_user }
+import server/scenarios { Reply, TestClient, anonymous, as_user, becomes_true }
 import ./main
 
 pub fn with_server(scene: fn()) { scenarios.run(main.main, scene) }
@@ -67,3 +67,9 @@ pub fn put_lot(client: TestClient, path: Str, good: Int = 3, failed: Int = 2) ->
 }
 
 pub fn TestTeam.lot(self, name: Str) -> Text { "{@path}/lots/{name}" }
+
+// Waits until the lot is no longer queued, and returns its summary.
+pub fn TestTeam.settled(self, name: Str) -> Reply {
+  expect becomes_true(20m, () => @lead.get(@lot(name)).text_at("status") != "queued")
+  @lead.get(@lot(name))
+}

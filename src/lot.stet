@@ -1,6 +1,7 @@
 // What's stored about a lot.
 import server/attachments
-import ./lot_files
+import ./lot_files { Rejection }
+import ./reconcile { Counts, Flag, Scrap }
 
 pub type FileKind = map | traveler | final_test
 pub data LotFile { kind: FileKind, name: Text, file: attachments.File }
@@ -23,6 +24,20 @@ fn LotFiles.fingerprints(self) -> List<Text> {
   @all.map(each => "{each.kind.name} {each.file.sha256}").sorted()
 }
 
+pub data WaferSummary { wafer: Text, scrap: Scrap?, counts: Counts }
+pub data WaferReport { summary: WaferSummary, dies: attachments.File }
+pub data Report { counts: Counts, wafers: List<WaferReport> }
+pub type Status = queued | reconciled(Report) | flagged(Flag) | rejected(Rejection)
+
+// Corrected files may take the place of those that couldn't be reconciled.
+pub fn Status.may_be_replaced(self) -> Bool { self is :flagged(_) | :rejected(_) }
+
 // `upload_id` tells apart the uploads that have had this lot's name. `uploaded_by` is a caller's
 // id.
-pub data Lot { upload_id: Text, uploaded_at: Moment, uploaded_by: Text, files: LotFiles }
+pub data Lot {
+  upload_id: Text,
+  uploaded_at: Moment,
+  uploaded_by: Text,
+  files: LotFiles,
+  status: Status,
+}

@@ -16,15 +16,18 @@ import ./state { database }
 import ./summaries
 import ./teams
 import ./uploads
+import ./worker
 
-// A team's rows can only be read for someone whom `access.admit` has let in.
-claim never uses private_rows.read_as except [access.admit]
+// A team's rows can only be read for someone whom `access.admit` has let in, for the job that
+// reconciles them, or by the rules that check a change.
+claim never uses private_rows.read_as except [access.admit, access.queued_lot, state.State.rules]
 
 fn add_routes(edit router: http.Router<Text>) {
   accounts.add_routes(edit router)
   teams.add_routes(edit router)
   uploads.add_routes(edit router)
   summaries.add_routes(edit router)
+  worker.add_workers(edit router)
   router.health("/healthz", () => true)
 }
 

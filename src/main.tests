@@ -19,6 +19,7 @@ fn set_up_customer(name: Str) -> Customer {
   (engineer, _) = team.add("{name}-engineer", "engineer")
   (spare, spare_seat) = team.add("{name}-spare", "lead")
   expect put_named_lot(team.lead, team.lot("{name}-lot"), name).status() == 202
+  _ = team.settled("{name}-lot")
   Customer {
     people: [team.lead, engineer],
     refused: [(engineer, "POST /teams/:team/members")],

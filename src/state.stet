@@ -36,6 +36,7 @@ pub const database = saved_state.Database<State>.new()
 pub State is saved_state.Stored {
   keeps_members = true
   keeps_files = true
+  keeps_jobs = true
 
   // This runs after every change, whichever route or job made it. If a rule is broken, nothing is
   // saved.
@@ -61,5 +62,23 @@ pub State is saved_state.Stored {
     lots_stay_in_team =
       lots.all_changes(before.lots, ((team, _), _, row) => (row?.owner else team) == team)
     tx.guard_rule("a lot belongs to the team that it's filed under", lots_stay_in_team)
+
+    results_stand = lots.all_changes(before.lots, ((team, _), old_row, new_row) => {
+      reader = private_rows.read_as(team)
+      match (old_row?.read(reader), new_row?.read(reader)) {
+        (_, none) => true
+        (none, some(new)) => new.status is :queued
+        (some(was), some(new)) => match was.status {
+          :queued => new.files == was.files
+          :reconciled(_) => new == was
+          :flagged(_) | :rejected(_) => new.status is :queued
+        }
+      }
+    })
+
+    tx.guard_rule(
+      "a result is for the lot's own files, and a reconciled lot never changes",
+      results_stand,
+    )
   }
 }

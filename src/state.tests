@@ -1,7 +1,9 @@
 // These tests break each rule in `State.rules` on purpose. The routes never do, so nothing else
 // would notice if a rule were weakened or removed.
 import server/attachments
-import ./lot { FileKind, LotFile, LotFiles }
+import ./lot { FileKind, LotFile, LotFiles, Report, Status }
+import ./lot_files { Rejection }
+import ./reconcile { Counts }
 
 // Returns whether the rules let `user_id` make this edit to `before`.
 fn is_allowed(before: State, user_id: Str, make_edit: fn(edit State)) -> Bool {
@@ -38,7 +40,7 @@ test "a team always has a lead" {
   expect not is_allowed(red_team(), "ann", state => state.seats.put(("red", "ann"), :engineer))
 }
 
-fn new_lot(contents: Str = "") -> Lot {
+fn new_lot(contents: Str = "", status: Status = :queued) -> Lot {
   all = FileKind.all.map(kind => LotFile {
     kind,
     name: "a.csv",
@@ -50,6 +52,7 @@ fn new_lot(contents: Str = "") -> Lot {
     uploaded_at: Moment.epoch(),
     uploaded_by: "ann",
     files: LotFiles { all },
+    status,
   }
 }
 
@@ -57,4 +60,22 @@ test "a lot belongs to the team that it's filed under" {
   row = Private("red", new_lot())
   expect is_allowed(red_team(), "ann", state => state.lots.put(("red", "A1"), row))
   expect not is_allowed(red_team(), "ann", state => state.lots.put(("blue", "A1"), row))
+}
+
+fn may_become(was: Lot?, new: Lot) -> Bool {
+  var before = red_team()
+  if was is some(row) { before.lots.put(("red", "A1"), Private("red", row)) }
+  is_allowed(before, "", state => state.lots.put(("red", "A1"), Private("red", new)))
+}
+
+test "a result is for the lot's own files, and a reconciled lot never changes" {
+  reconciled = Status.reconciled(Report { counts: Counts {}, wafers: [] })
+  rejected = Status.rejected(Rejection { reason: "bad" })
+  expect may_become(new_lot("a"), new_lot("a", reconciled))
+  expect may_become(new_lot("a", rejected), new_lot("b"))
+  expect not may_become(none, new_lot("a", reconciled))
+  expect not may_become(new_lot("a"), new_lot("b", reconciled))
+  expect not may_become(new_lot("a", rejected), new_lot("a", reconciled))
+  expect not may_become(new_lot("a", reconciled), new_lot("a", rejected))
+  expect not may_become(new_lot("a", reconciled), new_lot("b"))
 }

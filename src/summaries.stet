@@ -4,7 +4,8 @@ import json { Json }
 import server/http { Request, SignedIn }
 import server/verbs { Verbs }
 import ./access
-import ./lot { FileKind, Lot }
+import ./lot { FileKind, Lot, WaferSummary }
+import ./reconcile { Counts, Flag }
 import ./state { database }
 
 pub fn add_routes(edit router: http.Router<Text>) {
@@ -12,13 +13,30 @@ pub fn add_routes(edit router: http.Router<Text>) {
   router.read("GET /teams/:team/lots/:name", show)
 }
 
-pub data Summary { lot: Text, uploaded_at: Moment, uploaded_by: Text }
+pub type StatusName = queued | reconciled | flagged | rejected
+
+pub data Summary {
+  lot: Text,
+  status: StatusName = :queued,
+  counts: Counts? = none,
+  flag: Flag? = none,
+  problem: Text? = none,
+  uploaded_at: Moment,
+  uploaded_by: Text,
+}
+
 pub data FileView { number: Int, kind: FileKind, name: Text, bytes: Int, sha256: Text }
-pub data Detail { summary: format.Flat<Summary>, files: List<FileView> }
+pub data Detail { summary: format.Flat<Summary>, wafers: List<WaferSummary>, files: List<FileView> }
 pub Detail is Json
 
 fn summarize(name: Str, stored: Lot) -> Summary {
-  Summary { lot: name, uploaded_at: stored.uploaded_at, uploaded_by: stored.uploaded_by }
+  queued = Summary { lot: name, uploaded_at: stored.uploaded_at, uploaded_by: stored.uploaded_by }
+  match stored.status {
+    :queued => queued
+    :reconciled(report) => Summary { ..queued, status: :reconciled, counts: report.counts }
+    :flagged(flag) => Summary { ..queued, status: :flagged, flag }
+    :rejected(rejection) => Summary { ..queued, status: :rejected, problem: rejection.reason }
+  }
 }
 
 pub fn detail(name: Str, stored: Lot) -> Detail {
@@ -33,7 +51,9 @@ pub fn detail(name: Str, stored: Lot) -> Detail {
     })
   }
 
-  Detail { summary: format.Flat { value: summarize(name, stored) }, files }
+  var wafers = List<WaferSummary>()
+  if stored.status is :reconciled(report) { wafers = report.wafers.map(wafer => wafer.summary) }
+  Detail { summary: format.Flat { value: summarize(name, stored) }, wafers, files }
 }
 
 fn show(caller: SignedIn<Text>, request: Request, team: Str, name: Str) -> Detail {

@@ -12,13 +12,14 @@ import ./lot { FileKind, Lot, LotFile, LotFiles }
 import ./lot_files { Name }
 import ./state { database, State }
 import ./summaries
+import ./worker { Ticket }
 
 // Each team's quota. Its lots are kept in memory, and their files on disk.
 const max_lots = 20_000
 
 pub const quota = attachments.Options {
   max_bytes_per_owner: 100 << 30,
-  max_files_per_owner: 1_000_000,
+  max_files_per_owner: max_lots * (lot_files.max_wafers + 2),
 }
 
 const upload_limits = http.Options {
@@ -95,13 +96,23 @@ fn save(edit state: State, edit tx: Tx, viewer: Viewer, name: Str, files: LotFil
       return http.json_of(200, summaries.detail(name, existing))
     }
 
-    fail error.conflict("That lot has other files. Delete it first.", code: "lot_exists")
+    if not existing.status.may_be_replaced() {
+      fail error.conflict("That lot has other files. Delete it first.", code: "lot_exists")
+    }
   } else if state.lots.count_under(viewer.team()) >= max_lots {
     fail error.conflict("The team has too many lots.", code: "too_many_lots")
   }
 
-  new = Lot { upload_id: tx.new_id(), uploaded_at: tx.now, uploaded_by: tx.user_id, files }
+  new = Lot {
+    upload_id: tx.new_id(),
+    uploaded_at: tx.now,
+    uploaded_by: tx.user_id,
+    files,
+    status: :queued,
+  }
+
   state.lots.put(key, Private(viewer.team(), new))
+  worker.enqueue(edit tx, Ticket { team: viewer.team(), lot: name, upload_id: new.upload_id })
   http.json_of(202, summaries.detail(name, new))
 }
 

@@ -1,0 +1,106 @@
+import server/scenarios { set_disk_fault, wait }
+import ./helpers { TestTeam, maps, new_team, put_form, put_lot, traveler, with_server }
+
+with scenarios
+
+const usual_counts = `{"started":12,"good":3,"scrapped":4,"inked":2,"failed":2,"unexplained":1}`
+
+test "an uploaded lot is reconciled, wafer by wafer" {
+  with_server(() => {
+    team = new_team("ann")
+    expect put_lot(team.lead, team.lot("A1")).text_at("status") == "queued"
+    summary = team.settled("A1")
+    expect summary.text_at("status") == "reconciled" and summary.json_at("counts") == usual_counts
+    expect summary.json_at("wafers.0.counts")
+      == `{"started":4,"good":2,"scrapped":0,"inked":1,"failed":1,"unexplained":0}`
+    expect summary.json_at("wafers.1.scrap") == `{"step":"backgrind","cause":"broken"}`
+    expect summary.int_at("wafers.1.counts.inked") == 0
+    expect team.lead.get("{team.path}/lots").json_at("lots.0.counts") == usual_counts
+    expect put_lot(team.lead, team.lot("A1"), good: 4).status() == 409
+  })
+}
+
+test "a flagged lot has no counts, until corrected files replace it" {
+  with_server(() => {
+    team = new_team("ann")
+    _ = put_lot(team.lead, team.lot("A1"), good: 7, failed: 0)
+    summary = team.settled("A1")
+    expect summary.text_at("status") == "flagged" and not summary.contains("counts")
+    expect summary.json_at("flag")
+      == `{"reason":"too_many_good","allowed":6,"final_test":{"good":7,"failed":0}}`
+
+    expect put_lot(team.lead, team.lot("A1")).status() == 202
+    expect team.settled("A1").json_at("counts") == usual_counts
+  })
+}
+
+test "a lot whose files can't be read is rejected, until corrected files replace it" {
+  with_server(() => {
+    team = new_team("ann")
+    parts = [("map", maps), ("traveler", traveler), ("final_test", "good,failed\nmany,0\n")]
+    _ = put_form(team.lead, team.lot("A1"), parts)
+    summary = team.settled("A1")
+    expect summary.text_at("status") == "rejected"
+    expect summary.text_at("problem") == "final_test.csv: good: must be a whole number, on line 2"
+
+    expect put_lot(team.lead, team.lot("A1")).status() == 202
+    expect team.settled("A1").json_at("counts") == usual_counts
+  })
+}
+
+test "whatever fails, a lot that was accepted is reconciled" {
+  set_time_limit(5m)
+  with_server(() => {
+    team = new_team("ann")
+    reply = simulate(() => {
+      sent = put_lot(team.lead, team.lot("A1"))
+      wait(1s)
+      sent
+    })
+
+    // A script that got no answer sends the lot again.
+    if reply.end is not :status(202) {
+      expect put_lot(team.lead, team.lot("A1")).status() is 200 | 202
+    }
+
+    expect team.settled("A1").json_at("counts") == usual_counts
+    expect team.lead.get(team.lot("A1/files/1")).body == maps
+  })
+}
+
+test "a deleted lot's job doesn't settle the lot that takes its name" {
+  with_server(() => {
+    team = new_team("ann")
+    simulate(only: [], () => {
+      set_disk_fault(:slow(10ms))
+      expect put_lot(team.lead, team.lot("A1"), good: 1).status() == 202
+      expect team.lead.delete(team.lot("A1")).status() == 204
+      expect put_lot(team.lead, team.lot("A1")).status() == 202
+    })
+
+    expect team.settled("A1").json_at("counts") == usual_counts
+  })
+}
+
+fn count_queued(team: TestTeam) -> Int {
+  team.lead.get("{team.path}/lots?limit=500").body.count(`"status":"queued"`)
+}
+
+test "one team's hundred lots don't keep another team's lot waiting" {
+  set_time_limit(2m)
+  with_server(() => {
+    (busy, urgent) = (new_team("ann"), new_team("bo"))
+    set_disk_fault(:slow(100ms))  // Work takes no time in a scene, so this makes the jobs slow.
+    statuses = tasks.map_index(100, n => put_lot(busy.lead, busy.lot("A{n}")).status())
+    expect statuses.all(status => status == 202)
+
+    backlog = count_queued(busy)
+    _ = put_lot(urgent.lead, urgent.lot("B1"))
+    expect urgent.settled("B1").json_at("counts") == usual_counts
+    expect backlog >= 90 and count_queued(busy) >= backlog - 10
+
+    for n in 0..100 {
+      expect busy.settled("A{n}").json_at("counts") == usual_counts
+    }
+  })
+}

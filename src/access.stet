@@ -15,6 +15,7 @@ pub type Action =
   | read_summary
   | list_lots
   | read_files
+  | read_dies
   | delete_lot
 
 table may(role: Role, action: Action) -> Bool {

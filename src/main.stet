@@ -12,6 +12,7 @@ import server/private_rows
 import server/saved_state
 import ./access
 import ./accounts
+import ./dies
 import ./state { database }
 import ./summaries
 import ./teams
@@ -27,6 +28,7 @@ fn add_routes(edit router: http.Router<Text>) {
   teams.add_routes(edit router)
   uploads.add_routes(edit router)
   summaries.add_routes(edit router)
+  dies.add_routes(edit router)
   worker.add_workers(edit router)
   router.health("/healthz", () => true)
 }

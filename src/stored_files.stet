@@ -1,5 +1,6 @@
 // Reads the files that a lot's row refers to.
 import bytes { Bytes }
+import error
 import server/attachments { File }
 import server/blobs
 import ./reconcile { AttributedWafer }
@@ -17,4 +18,9 @@ data WaferFile is Bytes { attributed: AttributedWafer }
 
 pub fn encode_wafer(attributed: AttributedWafer) -> List<u8> {
   bytes.encode(WaferFile { attributed })
+}
+
+pub fn decode_wafer(content: [u8]) -> AttributedWafer {
+  file = bytes.try_decode<WaferFile>(content) else fail error.other("a wafer's file is damaged")
+  file.attributed
 }

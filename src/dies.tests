@@ -1,0 +1,95 @@
+import server/scenarios { kill, start }
+import ./helpers { maps, new_team, put_form, put_lot, traveler, with_server }
+
+with scenarios
+
+const counts = "good,failed\n3,2\n"
+
+test "the download has a row for each die" {
+  with_server(() => {
+    team = new_team("ann")
+    _ = put_lot(team.lead, team.lot("A1"))
+    _ = team.settled("A1")
+    sheet = team.lead.get(team.lot("A1/dies.csv"))
+    expect sheet.header("content-disposition").contains("A1-dies.csv")
+    expect sheet.body.trim_prefix("\u{feff}").lines().join("\n") == """
+      lot,wafer,x,y,bin,fate,basis,scrap_step,scrap_cause
+      A1,W1,0,0,1,good,allocated,,
+      A1,W1,1,0,1,failed,allocated,,
+      A1,W1,0,1,7,inked,traced,,
+      A1,W1,1,1,1,good,allocated,,
+      A1,W2,0,0,7,scrapped,traced,backgrind,broken
+      A1,W2,1,0,1,scrapped,traced,backgrind,broken
+      A1,W2,0,1,9,scrapped,traced,backgrind,broken
+      A1,W2,1,1,1,scrapped,traced,backgrind,broken
+      A1,W3,0,0,1,unexplained,allocated,,
+      A1,W3,1,0,1,failed,allocated,,
+      A1,W3,0,1,1,good,allocated,,
+      A1,W3,1,1,9,inked,traced,,
+      """
+  })
+}
+
+test "the same dies get the same attribution after a restart, in whatever order they're listed" {
+  with_server(() => {
+    team = new_team("ann")
+    _ = put_lot(team.lead, team.lot("A1"))
+    _ = team.settled("A1")
+    first = team.lead.get(team.lot("A1/dies.csv")).body
+    expect team.lead.delete(team.lot("A1")).status() == 204
+
+    kill()
+    start([])
+    backward = "wafer,x,y,bin\n" + maps.lines()[1..].reversed().join("\n")
+    _ = put_form(team.lead, team.lot("A1"), [
+      ("final_test", counts),
+      ("traveler", traveler),
+      ("map", backward),
+    ])
+    _ = team.settled("A1")
+    expect team.lead.get(team.lot("A1/dies.csv")).body == first
+  })
+}
+
+test "a step's name can't run as a formula" {
+  with_server(() => {
+    team = new_team("ann")
+    steps = traveler.replace("backgrind", "=1+1")
+    _ = put_form(team.lead, team.lot("A1"), [
+      ("map", maps),
+      ("traveler", steps),
+      ("final_test", counts),
+    ])
+    _ = team.settled("A1")
+    expect team.lead.get(team.lot("A1/dies.csv")).body.count("'=1+1") == 4
+  })
+}
+
+test "a wafer's dies are shown a page at a time" {
+  with_server(() => {
+    team = new_team("ann")
+    _ = put_lot(team.lead, team.lot("A1"))
+    summary = team.settled("A1")
+    first = team.lead.get(team.lot("A1/wafers/W3?limit=3"))
+    expect first.json_at("counts") == summary.json_at("wafers.2.counts")
+    expect first.json_at("dies.0")
+      == `{"x":0,"y":0,"bin":1,"fate":"unexplained","basis":"allocated"}`
+    expect first.int_at("dies.size") == 3 and first.int_at("next") == 3
+
+    rest = team.lead.get(team.lot("A1/wafers/W3?from=3"))
+    expect rest.json_at("dies") == `[{"x":1,"y":1,"bin":9,"fate":"inked","basis":"traced"}]`
+    expect not rest.contains("next")
+    expect team.lead.get(team.lot("A1/wafers/W3?from=99")).int_at("dies.size") == 0
+    expect team.lead.get(team.lot("A1/wafers/W4")).status() == 404
+  })
+}
+
+test "a flagged lot has no attribution" {
+  with_server(() => {
+    team = new_team("ann")
+    _ = put_lot(team.lead, team.lot("A1"), good: 7)
+    _ = team.settled("A1")
+    expect team.lead.get(team.lot("A1/dies.csv")).status() == 409
+    expect team.lead.get(team.lot("A1/wafers/W1")).status() == 409
+  })
+}

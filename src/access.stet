@@ -1,28 +1,26 @@
 // Who may do what. Handlers look inside rows only through these functions, and don't test the
 // caller themselves.
 import error
+import server/api_keys
 import server/http { SignedIn }
 import server/jobs
+import server/members { Members }
 import server/private_rows { Private, Reader }
 import ./lot { Lot }
 import ./state { Role, State }
 import ./worker { Ticket }
 
-pub type Action =
-  | see_team
-  | manage_team
-  | upload_lot
-  | read_summary
-  | list_lots
-  | read_files
-  | read_dies
-  | delete_lot
+pub type Action = see_team | manage_team | read_lots | delete_lot
 
 table may(role: Role, action: Action) -> Bool {
   :lead     | _            => true
   :engineer | :manage_team => false
   :engineer | _            => true
 }
+
+// The routes that a team's key may call, as well as a session. A key can upload a lot and read its
+// summary, to learn whether it was reconciled. The server refuses it on any other route.
+pub const keys_too = http.Options { caller_kinds: ["_", "team_key"] }
 
 // Shows that the caller may do what they asked to in one team.
 pub check Viewer { reader: Reader }
@@ -38,6 +36,26 @@ pub fn admit(state: State, caller: SignedIn<Text>, team: Str, action: Action) ->
   role = error.found(state.seats.get((team, caller.id)))
   if not may(role, action) { fail error.forbidden(code: "not_allowed") }
   Viewer { reader: private_rows.read_as(team) }
+}
+
+// Lets in the team's people and its keys, for the routes under `keys_too`.
+pub fn admit_uploader(
+  state: State,
+  accounts: Members,
+  caller: SignedIn<Text>,
+  team: Str,
+) -> Viewer {
+  claim if succeeds {
+    result.reader.owner == team
+      and (state.seats.row((team, caller.id)) is not none
+        or api_keys.team_of(accounts, caller) == team)
+  }
+
+  if api_keys.team_of(accounts, caller) == team {
+    return Viewer { reader: private_rows.read_as(team) }
+  }
+
+  admit(state, caller, team, :see_team)
 }
 
 // Anyone may leave a team, but only a lead may remove someone else.

@@ -21,7 +21,7 @@ pub fn add_routes(edit router: http.Router<Text>) {
 }
 
 fn report_of(caller: SignedIn<Text>, team: Str, name: Str) -> Report {
-  found = access.lot(database.state(), caller, team, name, :read_dies)
+  found = access.lot(database.state(), caller, team, name, :read_lots)
   :reconciled(report) = found.status
     else fail error.conflict("Only a reconciled lot has an attribution.", code: "not_reconciled")
   report
@@ -98,7 +98,7 @@ fn download(caller: SignedIn<Text>, edit out: http.Stream, request: Request, tea
       sheets.add(edit spool, edit sheet)
     },
     () => {
-      _ = access.admit(database.state(), caller, team, :read_dies)
+      _ = access.admit(database.state(), caller, team, :read_lots)
       true
     },
     edit out,

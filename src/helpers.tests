@@ -73,3 +73,11 @@ pub fn TestTeam.settled(self, name: Str) -> Reply {
   expect becomes_true(20m, () => @lead.get(@lot(name)).text_at("status") != "queued")
   @lead.get(@lot(name))
 }
+
+// Returns a script that has a new key of the team's, and the path that revokes the key.
+pub fn TestTeam.new_key(self, label: Str) -> (TestClient, Text) {
+  body = json.object().put("label", label).put("password", "{@lead.name} password").finish()
+  reply = @lead.post("{@path}/keys", body)
+  script = as_user(label).with_header("authorization", "Bearer {reply.text_at("key")}")
+  (script, "{@path}/keys/{reply.text_at("id")}")
+}

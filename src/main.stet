@@ -13,19 +13,26 @@ import server/saved_state
 import ./access
 import ./accounts
 import ./dies
+import ./keys
 import ./state { database }
 import ./summaries
 import ./teams
 import ./uploads
 import ./worker
 
-// A team's rows can only be read for someone whom `access.admit` has let in, for the job that
+// A team's rows can only be read for someone whom access.stet has let in, for the job that
 // reconciles them, or by the rules that check a change.
-claim never uses private_rows.read_as except [access.admit, access.queued_lot, state.State.rules]
+claim never uses private_rows.read_as except [
+  access.admit,
+  access.admit_uploader,
+  access.queued_lot,
+  state.State.rules,
+]
 
 fn add_routes(edit router: http.Router<Text>) {
   accounts.add_routes(edit router)
   teams.add_routes(edit router)
+  keys.add_routes(edit router)
   uploads.add_routes(edit router)
   summaries.add_routes(edit router)
   dies.add_routes(edit router)

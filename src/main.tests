@@ -18,12 +18,21 @@ fn set_up_customer(name: Str) -> Customer {
   team = new_team(name)
   (engineer, _) = team.add("{name}-engineer", "engineer")
   (spare, spare_seat) = team.add("{name}-spare", "lead")
+  (script, _) = team.new_key("{name}-tester")
+  (spare_script, spare_key) = team.new_key("{name}-spare-tester")
   expect put_named_lot(team.lead, team.lot("{name}-lot"), name).status() == 202
   _ = team.settled("{name}-lot")
   Customer {
-    people: [team.lead, engineer],
-    refused: [(engineer, "POST /teams/:team/members")],
-    leavers: [(spare, team.lead.new_request("DELETE", spare_seat, ""))],
+    people: [team.lead, engineer, script],
+    refused: [
+      (engineer, "POST /teams/:team/members"),
+      (engineer, "GET POST DELETE /teams/:team/keys/*"),
+      (script, "POST DELETE /teams/*"),
+    ],
+    leavers: [
+      (spare, team.lead.new_request("DELETE", spare_seat, "")),
+      (spare_script, team.lead.new_request("DELETE", spare_key, "")),
+    ],
   }
 }
 

@@ -10,7 +10,7 @@ import ./state { database }
 
 pub fn add_routes(edit router: http.Router<Text>) {
   router.read("GET /teams/:team/lots", list)
-  router.read("GET /teams/:team/lots/:name", show)
+  router.with(access.keys_too, group => group.read("GET /teams/:team/lots/:name", show))
 }
 
 pub type StatusName = queued | reconciled | flagged | rejected
@@ -56,11 +56,10 @@ pub fn detail(name: Str, stored: Lot) -> Detail {
   Detail { summary: format.Flat { value: summarize(name, stored) }, wafers, files }
 }
 
-fn show(caller: SignedIn<Text>, request: Request, team: Str, name: Str) -> Detail {
-  database.read(
-    request,
-    state => detail(name, access.lot(state, caller, team, name, :read_summary)),
-  )
+fn show(caller: SignedIn<Text>, team: Str, name: Str) -> Detail {
+  state = database.state()
+  viewer = access.admit_uploader(state, database.members(), caller, team)
+  detail(name, viewer.open(state.lots.get(viewer.key(name))))
 }
 
 type PageSize = Int where 1 <= it <= 500
@@ -69,7 +68,7 @@ data LotPage is Json { lots: List<Summary>, next: Text? }
 
 fn list(caller: SignedIn<Text>, request: Request, team: Str, wanted: Wanted) -> LotPage {
   database.read(request, state => {
-    viewer = access.admit(state, caller, team, :list_lots)
+    viewer = access.admit(state, caller, team, :read_lots)
     page = state.lots.all()
       .under(viewer.team())
       .page(wanted.from, wanted.limit, ((_, name), row) => {

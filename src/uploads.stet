@@ -30,14 +30,17 @@ const upload_limits = http.Options {
 }
 
 pub fn add_routes(edit router: http.Router<Text>) {
-  router.with(upload_limits, group => group.write("PUT /teams/:team/lots/:name", upload))
+  router.with(access.keys_too, open_to_keys => {
+    open_to_keys.with(upload_limits, group => group.write("PUT /teams/:team/lots/:name", upload))
+  })
+
   router.stream("GET /teams/:team/lots/:name/files/:number", download)
   router.write("DELETE /teams/:team/lots/:name", delete)
 }
 
 fn upload(caller: SignedIn<Text>, team: Str, name: Name, form: multipart.Form) -> Response {
   // This keeps a stranger's files off the disk. The change below checks again.
-  _ = access.admit(database.state(), caller, team, :upload_lot)
+  _ = access.admit_uploader(database.state(), database.members(), caller, team)
 
   kinds = kinds_of(form)
   contents = form.files.map(file => file.content[..])
@@ -52,9 +55,8 @@ fn upload(caller: SignedIn<Text>, team: Str, name: Name, form: multipart.Form) -
         LotFile { kind: kinds[at], name: form.files[at].header.client_file_name, file: stored[at] }
       })
 
-      save(edit state, edit tx, access.admit(state, caller, team, :upload_lot), name, LotFiles {
-        all: files,
-      })
+      viewer = access.admit_uploader(state, tx.members, caller, team)
+      save(edit state, edit tx, viewer, name, LotFiles { all: files })
     },
   )
 }
@@ -124,7 +126,7 @@ fn download(
   name: Str,
   number: Size,
 ) {
-  found = database.read(request, state => access.lot(state, caller, team, name, :read_files))
+  found = database.read(request, state => access.lot(state, caller, team, name, :read_lots))
   wanted = error.found(found.files.all.get(number - 1))
   attachments.send(
     request,

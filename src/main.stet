@@ -53,7 +53,7 @@ fn main() {
 
   // Check the settings first, since opening the data may upgrade it, and that can't be undone.
   http_config.validate(host)
-  with saved_state.Store = database.open(saved_state.Options { files: uploads.quota }) {
+  with saved_state.Store = database.open(saved_state.Options { files: uploads.file_limits }) {
     cores.each(config.core_count(port), _ => {
       http.serve(
         host,

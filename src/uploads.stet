@@ -1,6 +1,7 @@
 // The routes that take in a lot's files, hand them back and delete them.
 import error
 import multipart
+import system
 import server/attachments
 import server/http { Request, Response, SignedIn }
 import server/private_rows { Private }
@@ -16,10 +17,13 @@ import ./worker { Ticket }
 
 // Each team's quota. Its lots are kept in memory, and their files on disk.
 const max_lots = 20_000
+const max_bytes = 100 << 30
 
-pub const quota = attachments.Options {
-  max_bytes_per_owner: 100 << 30,
-  max_files_per_owner: max_lots * (lot_files.max_wafers + 2),
+// The quota is checked here and not by the store, which would also refuse the results of a lot that
+// was already accepted, and so leave it queued.
+pub const file_limits = attachments.Options {
+  max_bytes_per_owner: system.no_limit,
+  max_files_per_owner: system.no_limit,
 }
 
 const upload_limits = http.Options {
@@ -101,9 +105,10 @@ fn save(edit state: State, edit tx: Tx, viewer: Viewer, name: Str, files: LotFil
     if not existing.status.may_be_replaced() {
       fail error.conflict("That lot has other files. Delete it first.", code: "lot_exists")
     }
-  } else if state.lots.count_under(viewer.team()) >= max_lots {
-    fail error.conflict("The team has too many lots.", code: "too_many_lots")
   }
+
+  other_lots = state.lots.count_under(viewer.team()) - if state.lots.has(key) { 1 } else { 0 }
+  require_room(other_lots, tx.files.bytes_used_by(viewer.team()))
 
   new = Lot {
     upload_id: tx.new_id(),
@@ -116,6 +121,12 @@ fn save(edit state: State, edit tx: Tx, viewer: Viewer, name: Str, files: LotFil
   state.lots.put(key, Private(viewer.team(), new))
   worker.enqueue(edit tx, Ticket { team: viewer.team(), lot: name, upload_id: new.upload_id })
   http.json_of(202, summaries.detail(name, new))
+}
+
+fn require_room(lots: Int, bytes_used: Size) {
+  if lots >= max_lots or bytes_used >= max_bytes {
+    fail error.conflict("The team's storage is full. Delete some lots.", code: "over_quota")
+  }
 }
 
 fn download(

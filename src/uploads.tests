@@ -77,3 +77,9 @@ test "lots are listed by name, a page at a time" {
     expect rest.int_at("lots.size") == 1 and rest.text_at("lots.0.lot") == "C"
   })
 }
+
+test "a team that has used up either quota can't add a lot" {
+  require_room(19_999, (100 << 30) - 1)
+  expect require_room(20_000, 0) fails error.Error { status: 409, .. }
+  expect require_room(0, 100 << 30) fails error.Error { status: 409, .. }
+}

@@ -94,15 +94,12 @@ fn save_status(job: jobs.Job<Ticket>, status: Status) {
   database.change(rules.no_caller(), (state, _) => settle(edit state, job, status))
 }
 
-// The results have a quota of their own, so that a team that has filled its quota with uploads
-// still gets them reconciled.
 fn save_report(job: jobs.Job<Ticket>, counts: Counts, encoded: [EncodedWafer]) {
-  owner = "results:{job.value.team}"
   contents = encoded.map(wafer => wafer.dies[..])
   folder = database.upload_folder()
   attachments.create_many(
     rules.no_caller(),
-    owner,
+    job.value.team,
     folder,
     contents,
     database,

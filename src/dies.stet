@@ -13,9 +13,13 @@ import ./reconcile { AttributedWafer, Fate }
 import ./state { database }
 import ./stored_files
 
+// The largest lot has some five million dies, which may all be on one wafer.
 pub fn add_routes(edit router: http.Router<Text>) {
-  router.read("GET /teams/:team/lots/:name/wafers/:wafer", show_wafer)
-  router.with(exports.long, group => {
+  router.with(http.Options { cpu: 5s }, group => {
+    group.read("GET /teams/:team/lots/:name/wafers/:wafer", show_wafer)
+  })
+
+  router.with(http.Options { ..exports.long, cpu: 60s }, group => {
     group.stream("GET /teams/:team/lots/:name/dies.csv", download)
   })
 }

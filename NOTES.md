@@ -20,3 +20,25 @@
 5. A lot that was accepted is never lost or left waiting, even if the server crashes.
 6. One team's backlog doesn't keep another team's lot waiting.
 7. Nobody outside a team sees or changes its lots.
+
+## Other rules
+- Uploading a lot's own files again changes nothing and gets 200, whatever their names and order.
+- Other files replace a flagged or rejected lot. A queued or reconciled one gets 409 until it's deleted.
+- A lot that isn't reconciled has no wafers or dies to show, and asking for them gets 409.
+- A wafer that the traveler lists more than once was lost at the first of those steps. If one step
+  lists it as both, it was broken.
+- A lot is rejected if its maps list a die twice or have no dies, if its traveler has no steps, or
+  if its final test has more than one row, which could be a total or a retest.
+- A lot's or a wafer's name is 1 to 64 ASCII letters, digits, `.`, `_` or `-`, and starts with a
+  letter or a digit. Case matters. An upload under any other name gets 404.
+- A lot has at most 200 wafers and 200 map files. Coordinates run from -32768 to 32767, and bins from
+  0 to 65535. A step's name has at most 200 characters, and a file's at most 255 bytes.
+- Wafers are listed with shorter names first, so W2 comes before W10. Dies go by y, and then by x.
+- The download is made for a spreadsheet, so a name that one would run or turn into a number, such as
+  `=1+1` or `007`, has a `'` before it. Each person gets one download at a time, and another gets 429.
+- Four lots are reconciled at once, and at most two of one team's. Teams take turns.
+- A team may keep 20,000 lots and 100 GiB of files and results. After that, an upload gets 409.
+- A key belongs to its team, and works until it's revoked, even if the lead who made it has left.
+- A lead may add anyone who has joined, without asking them. Someone who is in 100 teams can't create
+  another.
+- Accounts and teams can't be deleted.

@@ -1,3 +1,106 @@
 # Lot yield reconciliation
 
-An HTTP service that works out where every die of a lot went. SPEC.md describes it.
+An HTTP service that works out where every die of a lot went. A product team uploads a lot's wafer
+maps, traveler and final test counts, and a background job counts each die as good, scrapped, inked,
+failed at test or unexplained. NOTES.md has the open questions and the finer rules.
+
+## Run it
+
+    stet build
+    tmp/main
+
+It listens on `HOST` (127.0.0.1) and `PORT` (8080), and keeps its data in the folder `DATA` (data).
+Anyone who can reach it can join and create a team. In another shell:
+
+    field() { python3 -c "import json, sys; print(json.load(sys.stdin)['$1'])"; }
+    api=http://127.0.0.1:8080
+    token=$(curl -s $api/join --json '{"name": "ann", "password": "a long password"}' | field token)
+    ann="Authorization: Bearer $token"
+    team=$api/teams/$(curl -s $api/teams -H "$ann" --json '{"name": "Power"}' | field id)
+    key=$(curl -s $team/keys -H "$ann" --json '{"label": "tester 4", "password": "a long password"}' | field key)
+
+    curl -X PUT $team/lots/A1 -H "Authorization: Bearer $key" -F map=@sample/maps.csv \
+      -F traveler=@sample/traveler.csv -F final_test=@sample/final_test.csv
+    sleep 1
+    curl $team/lots/A1 -H "$ann"
+    curl $team/lots/A1/wafers/W3 -H "$ann"
+    curl $team/lots/A1/dies.csv -H "$ann"
+
+The summary has
+`"counts":{"started":12,"good":3,"scrapped":4,"inked":2,"failed":2,"unexplained":1}`.
+
+## A lot's files
+
+An upload is a multipart form of up to 64 MiB. Each file is UTF-8 CSV with a header row. The columns
+may be in any order and any case, and others are ignored.
+
+| Part | Columns | |
+|-|-|-|
+| `map`, one or more | `wafer,x,y,bin`, and optionally `result` | A row for each die. Bin 1 passes and any other is inked, unless `result` says `pass` or `fail` |
+| `traveler` | `step,scrapped,broken` | A row for each step, in order. The last two list wafers, with spaces between |
+| `final_test` | `good,failed` | One row, with the lot's totals |
+
+A lot's `status` is `queued`, and then one of these:
+- `reconciled`, with `counts` for the lot and for each wafer.
+- `flagged`, if final test reports more parts than the maps allow. `flag` has the numbers, and a
+  `reason` of `too_many_good` or `too_many_tested`.
+- `rejected`, if the files can't be read or lined up. `problem` says why.
+
+Each die has a `fate` and a `basis`. Scrapped and inked dies are `traced` to the traveler or the map.
+Final test doesn't say which die was which, so **good, failed and unexplained dies are `allocated`**:
+the lot's totals are spread evenly over the dies that went to assembly. Don't read a pattern into
+where they fall.
+
+## Routes
+
+Send a session's token or a team's key as `Authorization: Bearer …`. An error is
+`{"error": code, "message": text}`. Where a reply has `next`, pass that as `from` for the next page.
+
+| Route | Who | |
+|-|-|-|
+| `POST /join`, `POST /login` | anyone | `{name, password}` gets a `token`, which `POST /logout` ends |
+| `POST /teams`, `GET /teams` | signed in | `{name}` creates a team that you lead |
+| `GET /healthz` | anyone | |
+
+These are under `/teams/:team`:
+
+| Route | Who | |
+|-|-|-|
+| `PUT /lots/:name` | team, key | Uploads a lot, and answers 202 |
+| `GET /lots/:name` | team, key | Its summary, wafers and files |
+| `GET /lots?from=&limit=` | team | The summaries, by name |
+| `GET /lots/:name/wafers/:wafer?from=&limit=` | team | A wafer's counts and dies |
+| `GET /lots/:name/dies.csv` | team | The die-by-die attribution |
+| `GET /lots/:name/files/:number` | team | A file as it was uploaded |
+| `DELETE /lots/:name` | team | Deletes the lot and its files |
+| `GET /members` | team | |
+| `POST /members` | lead | `{name, role}` adds someone or changes their role, to `lead` or `engineer` |
+| `DELETE /members/:id` | lead, or that member | |
+| `POST /keys` | lead | `{label, password}` gets a `key`, which is shown only once |
+| `GET /keys`, `DELETE /keys/:id` | lead | |
+
+## What's proved, and what's tested
+
+**Proved,** for any wafers and test counts, once they've been read from the files:
+- Each die gets exactly one fate, and the dies started equal the sum of the five counts.
+- A die is counted as scrapped just when its wafer was scrapped or broken. It's counted as inked just
+  when its map marked it bad and its wafer wasn't scrapped.
+- The good and failed counts are final test's, and the unexplained count is never negative.
+- A lot is flagged just when its good and failed parts together are more than the maps allow.
+
+It's also proved that a request can open a team's lots only if its caller is in that team or has one
+of its keys. That trusts the library's sign-in and store.
+
+**Checked by the compiler:** reading the files and reconciling them use no clock, random number or
+other outside input, so the same files give the same attribution.
+
+**Checked on every change:** a reconciled lot can be deleted but never altered, only a lead decides
+who is in a team, and a team always has a lead.
+
+**Only tested:**
+- Reading the CSV files, and that the order of the maps and their rows doesn't matter.
+- That allocated fates are spread evenly, and that the summaries and downloads show what was worked out.
+- That an accepted lot is reconciled despite crashes, power failures and disk faults.
+- That one team's backlog doesn't hold up another team's lot.
+- What each role and key may do within a team.
+- Size: on four cores, a lot of five million dies takes about 2 s to reconcile, and as long to download.

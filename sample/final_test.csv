@@ -1,0 +1,2 @@
+good,failed
+3,2

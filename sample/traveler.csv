@@ -1,0 +1,3 @@
+step,scrapped,broken
+litho,,
+backgrind,,W2

@@ -35,9 +35,11 @@
   0 to 65535. A step's name has at most 200 characters, and a file's at most 255 bytes.
 - Wafers are listed with shorter names first, so W2 comes before W10. Dies go by y, and then by x.
 - The download is made for a spreadsheet, so a name that one would run or turn into a number, such as
-  `=1+1` or `007`, has a `'` before it. Each person gets one download at a time, and another gets 429.
+  `=1+1` or `007`, has a `'` before it. A person may have eight downloads under way, and gets 429 for more.
 - Four lots are reconciled at once, and at most two of one team's. Teams take turns.
-- A team may keep 20,000 lots and 100 GiB of files and results. After that, an upload gets 409.
+- A team may keep 20,000 lots and 100 GiB of files. Past the first an upload gets 409, and past the
+  second 403.
+- A deleted lot is gone at once, and is erased from the disk within a day.
 - A key belongs to its team, and works until it's revoked, even if the lead who made it has left.
 - A lead may add anyone who has joined, without asking them. Someone who is in 100 teams can't create
   another.

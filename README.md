@@ -31,7 +31,7 @@ The summary has
 
 ## A lot's files
 
-An upload is a multipart form of up to 64 MiB. Each file is UTF-8 CSV with a header row. The columns
+An upload is a multipart form of up to 32 MiB. Each file is UTF-8 CSV with a header row. The columns
 may be in any order and any case, and others are ignored.
 
 | Part | Columns | |
@@ -103,4 +103,4 @@ who is in a team, and a team always has a lead.
 - That an accepted lot is reconciled despite crashes, power failures and disk faults.
 - That one team's backlog doesn't hold up another team's lot.
 - What each role and key may do within a team.
-- Size: on four cores, a lot of five million dies takes about 2 s to reconcile, and as long to download.
+- Size: on four cores, a lot of 2.6 million dies takes about 1 s to reconcile, and as long to download.

@@ -81,13 +81,9 @@ pub fn lot(state: State, caller: SignedIn<Text>, team: Str, name: Str, action: A
   viewer.open(state.lots.get(viewer.key(name)))
 }
 
-// Returns the upload that a job is for, if it's still waiting. Only the queue can make a Job.
-pub fn queued_lot(state: State, job: jobs.Job<Ticket>) -> Lot? {
-  claim if result is some(found) {
-    found.upload_id == job.value.upload_id and found.status is :queued
-  }
+// A job works for the team whose upload added it. Only the queue can make a Job.
+pub fn admit_job(job: jobs.Job<Ticket>) -> Viewer {
+  claim result.reader.owner == job.value.team
 
-  stored = try state.lots.get((job.value.team, job.value.lot))
-  found = try stored.read(private_rows.read_as(job.value.team))
-  if found.upload_id == job.value.upload_id and found.status is :queued { found } else { none }
+  Viewer { reader: private_rows.read_as(job.value.team) }
 }

@@ -3,32 +3,49 @@ import csv
 import error
 import format
 import json { Json }
-import server/exports
 import server/http { Request, SignedIn }
 import server/sheets
+import server/slots
 import server/verbs { Verbs }
 import ./access
-import ./lot { Report, WaferSummary }
+import ./bulk
+import ./lot { Lot, Report, WaferSummary }
 import ./reconcile { AttributedWafer, Fate }
 import ./state { database }
-import ./stored_files
 
-// The largest lot has some five million dies, which may all be on one wafer.
+// The largest lot has some three million dies, which may all be on one wafer.
 pub fn add_routes(edit router: http.Router<Text>) {
-  router.with(http.Options { cpu: 5s }, group => {
+  router.with(http.Options { cpu: 10s }, group => {
     group.read("GET /teams/:team/lots/:name/wafers/:wafer", show_wafer)
-  })
-
-  router.with(http.Options { ..exports.long, cpu: 60s }, group => {
     group.stream("GET /teams/:team/lots/:name/dies.csv", download)
   })
 }
 
-fn report_of(caller: SignedIn<Text>, team: Str, name: Str) -> Report {
-  found = access.lot(database.state(), caller, team, name, :read_lots)
+fn report_of(found: Lot) -> Report {
   :reconciled(report) = found.status
     else fail error.conflict("Only a reconciled lot has an attribution.", code: "not_reconciled")
   report
+}
+
+// This fails if the caller has left the team, or the lot was deleted, since the request began.
+fn read_wafer(
+  caller: SignedIn<Text>,
+  request: Request,
+  team: Str,
+  name: Str,
+  upload_id: Str,
+  at: Size,
+) -> Frozen<AttributedWafer> {
+  content = database.read(request, state => {
+    viewer = access.admit(state, caller, team, :read_lots)
+    if viewer.open(state.lots.get(viewer.key(name))).upload_id != upload_id {
+      fail error.conflict("The lot was replaced.", code: "replaced")
+    }
+
+    Frozen.of(bulk.get(state.chunks, viewer, upload_id, :wafer, at))
+  })
+
+  request.compute(() => Frozen.of(bulk.decode_wafer(content)))
 }
 
 type PageSize = Int where 1 <= it <= 10_000
@@ -44,10 +61,10 @@ fn show_wafer(
   wafer: Str,
   wanted: Wanted,
 ) -> WaferView {
-  report = report_of(caller, team, name)
-  found = error.found(report.wafers.first_where(each => each.summary.wafer == wafer))
-  content = stored_files.read(found.dies)
-  request.compute(() => page_of(found.summary, stored_files.decode_wafer(content), wanted))
+  found = access.lot(database.state(), caller, team, name, :read_lots)
+  wafers = report_of(found).wafers
+  at = error.found(wafers.find_where(each => each.wafer == wafer))
+  page_of(wafers[at], read_wafer(caller, request, team, name, found.upload_id, at), wanted)
 }
 
 fn page_of(summary: WaferSummary, attributed: AttributedWafer, wanted: Wanted) -> WaferView {
@@ -70,43 +87,40 @@ const header: List<Text> = [
   "lot", "wafer", "x", "y", "bin", "fate", "basis", "scrap_step", "scrap_cause",
 ]
 
+const formats: List<csv.ColumnFormat> = [
+  :words,
+  :words,
+  :general,
+  :general,
+  :general,
+  :general,
+  :general,
+  :words,
+]
+
 const rows_per_batch = 2_000
 
-fn download(caller: SignedIn<Text>, edit out: http.Stream, request: Request, team: Str, name: Str) {
-  report = report_of(caller, team, name)
-  exports.send_with(
-    database.upload_folder().path,
-    caller.id,
-    exports.File { name: "{name}-dies.csv", content_type: sheets.content_type },
-    spool => {
-      var sheet = csv.Writer.for_people(',', [
-        :words,
-        :words,
-        :general,
-        :general,
-        :general,
-        :general,
-        :general,
-        :words,
-      ])
-      sheet.write_row(header)
-      for wafer in report.wafers {
-        content = stored_files.read(wafer.dies)
-        attributed = request.compute(() => Frozen.of(stored_files.decode_wafer(content)))
-        for at in 0..attributed.fates.size {
-          write_die(edit sheet, name, attributed, at)
-          if at % rows_per_batch == 0 { sheets.add(edit spool, edit sheet) }
-        }
-      }
+// A download holds a wafer in memory for as long as its client takes.
+const downloads = slots.Limit { name: "downloads", max_per_key: 8 }
 
-      sheets.add(edit spool, edit sheet)
-    },
-    () => {
-      _ = access.admit(database.state(), caller, team, :read_lots)
-      true
-    },
-    edit out,
-  )
+fn download(caller: SignedIn<Text>, edit out: http.Stream, request: Request, team: Str, name: Str) {
+  found = access.lot(database.state(), caller, team, name, :read_lots)
+  wafer_count = report_of(found).wafers.size
+  head = http.bytes(200, sheets.content_type, []).as_attachment("{name}-dies.csv")
+  slots.try_run(downloads, caller.id, () => out.send_with(head, to => {
+    var sheet = csv.Writer.for_people(',', formats)
+    to.add("\u{feff}")  // Excel needs this mark to read UTF-8.
+    sheet.write_row(header)
+    for wafer_at in 0..wafer_count {
+      attributed = read_wafer(caller, request, team, name, found.upload_id, wafer_at)
+      for at in 0..attributed.fates.size {
+        write_die(edit sheet, name, attributed, at)
+        if at % rows_per_batch == 0 { to.add(sheet.take_text()) }
+      }
+    }
+
+    to.add(sheet.take_text())
+  })) else fail error.new(429, "You have too many downloads under way.", code: "too_many")
 }
 
 fn write_die(edit sheet: csv.Writer, lot_name: Str, attributed: AttributedWafer, at: Size) {

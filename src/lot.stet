@@ -25,8 +25,7 @@ fn LotFiles.fingerprints(self) -> List<Text> {
 }
 
 pub data WaferSummary { wafer: Text, scrap: Scrap?, counts: Counts }
-pub data WaferReport { summary: WaferSummary, dies: attachments.File }
-pub data Report { counts: Counts, wafers: List<WaferReport> }
+pub data Report { counts: Counts, wafers: List<WaferSummary> }
 pub type Status = queued | reconciled(Report) | flagged(Flag) | rejected(Rejection)
 
 // Corrected files may take the place of those that couldn't be reconciled.

@@ -10,6 +10,7 @@ import server/http
 import server/members
 import server/private_rows
 import server/saved_state
+import server/saved_state_disk
 import ./access
 import ./accounts
 import ./dies
@@ -25,7 +26,7 @@ import ./worker
 claim never uses private_rows.read_as except [
   access.admit,
   access.admit_uploader,
-  access.queued_lot,
+  access.admit_job,
   state.State.rules,
 ]
 
@@ -53,7 +54,8 @@ fn main() {
 
   // Check the settings first, since opening the data may upgrade it, and that can't be undone.
   http_config.validate(host)
-  with saved_state.Store = database.open(saved_state.Options { files: uploads.file_limits }) {
+  with saved_state.Store =
+      saved_state_disk.open(database, saved_state.Options { files: uploads.file_limits }) {
     cores.each(config.core_count(port), _ => {
       http.serve(
         host,

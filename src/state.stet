@@ -3,6 +3,7 @@
 import server/private_rows { Private }
 import server/saved_state { Tx }
 import server/store
+import ./bulk
 import ./lot { Lot }
 
 pub type TeamName = Text where 1 <= it.char_count() <= 80
@@ -25,6 +26,7 @@ pub type State {
   // by team and member
   pub seats: store.Table<(Text, Text), Role, store.InMemory, SeatIndexes> = store.Table(),
   pub lots: store.Table<(Text, Text), Private<Lot>> = store.Table(),  // by team and name
+  pub chunks: bulk.Chunks = store.Table(),
 }
 
 pub State is store.Tables
@@ -41,7 +43,8 @@ pub State is saved_state.Stored {
   // This runs after every change, whichever route or job made it. If a rule is broken, nothing is
   // saved.
   fn rules(before: State, after: State, edit tx: Tx) {
-    State { teams, seats, lots } = after  // A new table won't compile until it's listed here.
+    // A new table won't compile until it's listed here.
+    State { teams, seats, lots, chunks: _ } = after
 
     // A row's owner decides who can read it.
     teams_own_themselves =

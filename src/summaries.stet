@@ -52,7 +52,7 @@ pub fn detail(name: Str, stored: Lot) -> Detail {
   }
 
   var wafers = List<WaferSummary>()
-  if stored.status is :reconciled(report) { wafers = report.wafers.map(wafer => wafer.summary) }
+  if stored.status is :reconciled(report) { wafers = report.wafers }
   Detail { summary: format.Flat { value: summarize(name, stored) }, wafers, files }
 }
 

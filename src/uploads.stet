@@ -1,7 +1,6 @@
 // The routes that take in a lot's files, hand them back and delete them.
 import error
 import multipart
-import system
 import server/attachments
 import server/http { Request, Response, SignedIn }
 import server/private_rows { Private }
@@ -9,6 +8,7 @@ import server/rules
 import server/saved_state { Tx }
 import server/verbs { Verbs }
 import ./access { Viewer }
+import ./bulk
 import ./lot { FileKind, Lot, LotFile, LotFiles }
 import ./lot_files { Name }
 import ./state { database, State }
@@ -17,17 +17,14 @@ import ./worker { Ticket }
 
 // Each team's quota. Its lots are kept in memory, and their files on disk.
 const max_lots = 20_000
-const max_bytes = 100 << 30
 
-// The quota is checked here and not by the store, which would also refuse the results of a lot that
-// was already accepted, and so leave it queued.
 pub const file_limits = attachments.Options {
-  max_bytes_per_owner: system.no_limit,
-  max_files_per_owner: system.no_limit,
+  max_bytes_per_owner: 100 << 30,
+  max_files_per_owner: max_lots * (lot_files.max_wafers + 2),
 }
 
 const upload_limits = http.Options {
-  max_body: 64 << 20,
+  max_body: 32 << 20,
   time_limit: 5m,
   cpu: 2s,
   memory: 512 << 20,
@@ -60,7 +57,7 @@ fn upload(caller: SignedIn<Text>, team: Str, name: Name, form: multipart.Form) -
       })
 
       viewer = access.admit_uploader(state, tx.members, caller, team)
-      save(edit state, edit tx, viewer, name, LotFiles { all: files })
+      save(edit state, edit tx, viewer, name, LotFiles { all: files }, contents)
     },
   )
 }
@@ -94,7 +91,14 @@ fn kinds_of(form: multipart.Form) -> List<FileKind> {
 }
 
 // Sending the same files again changes nothing, so a script can always retry.
-fn save(edit state: State, edit tx: Tx, viewer: Viewer, name: Str, files: LotFiles) -> Response {
+fn save(
+  edit state: State,
+  edit tx: Tx,
+  viewer: Viewer,
+  name: Str,
+  files: LotFiles,
+  contents: [[u8]],
+) -> Response {
   key = viewer.key(name)
   if state.lots.has(key) {
     existing = viewer.open(state.lots.get(key))
@@ -107,8 +111,7 @@ fn save(edit state: State, edit tx: Tx, viewer: Viewer, name: Str, files: LotFil
     }
   }
 
-  other_lots = state.lots.count_under(viewer.team()) - if state.lots.has(key) { 1 } else { 0 }
-  require_room(other_lots, tx.files.bytes_used_by(viewer.team()))
+  require_room(state.lots.count_under(viewer.team()) - if state.lots.has(key) { 1 } else { 0 })
 
   new = Lot {
     upload_id: tx.new_id(),
@@ -119,13 +122,17 @@ fn save(edit state: State, edit tx: Tx, viewer: Viewer, name: Str, files: LotFil
   }
 
   state.lots.put(key, Private(viewer.team(), new))
+  for at, content in contents {
+    bulk.put(edit state.chunks, viewer, new.upload_id, :source, at, content)
+  }
+
   worker.enqueue(edit tx, Ticket { team: viewer.team(), lot: name, upload_id: new.upload_id })
   http.json_of(202, summaries.detail(name, new))
 }
 
-fn require_room(lots: Int, bytes_used: Size) {
-  if lots >= max_lots or bytes_used >= max_bytes {
-    fail error.conflict("The team's storage is full. Delete some lots.", code: "over_quota")
+fn require_room(other_lots: Int) {
+  if other_lots >= max_lots {
+    fail error.conflict("The team has too many lots. Delete some.", code: "too_many_lots")
   }
 }
 
@@ -151,7 +158,8 @@ fn download(
 
 fn delete(caller: SignedIn<Text>, request: Request, team: Str, name: Str) -> Response {
   database.write(request, caller, (state, _) => {
-    _ = access.lot(state, caller, team, name, :delete_lot)
+    found = access.lot(state, caller, team, name, :delete_lot)
+    bulk.remove_all(edit state.chunks, found.upload_id)
     state.lots.remove((team, name))
     http.empty(204)
   })

@@ -1,5 +1,5 @@
 import tasks
-import server/scenarios { count_files_containing, becomes_true, power_loss, start }
+import server/scenarios { count_files_containing, power_loss, start, wait }
 import ./helpers { maps, new_team, put_form, put_lot, traveler, with_server }
 
 with scenarios
@@ -49,8 +49,20 @@ test "the same files may be sent again, but others only once the lot is deleted"
 
     expect client.delete(path).status() == 204
     expect client.get(path).status() == 404
-    expect becomes_true(1m, () => count_files_containing("W3,1,1,9") == 0)
     expect put_lot(client, path, good: 4).status() == 202
+  })
+}
+
+test "a deleted lot's files and results are erased within a day" {
+  with_server(() => {
+    team = new_team("ann")
+    _ = put_lot(team.lead, team.lot("A1"))
+    _ = team.settled("A1")
+    expect count_files_containing("W3,1,1,9") > 0 and count_files_containing("backgrind") > 0
+
+    expect team.lead.delete(team.lot("A1")).status() == 204
+    wait(24h)
+    expect count_files_containing("W3,1,1,9") == 0 and count_files_containing("backgrind") == 0
   })
 }
 
@@ -78,8 +90,7 @@ test "lots are listed by name, a page at a time" {
   })
 }
 
-test "a team that has used up either quota can't add a lot" {
-  require_room(19_999, (100 << 30) - 1)
-  expect require_room(20_000, 0) fails error.Error { status: 409, .. }
-  expect require_room(0, 100 << 30) fails error.Error { status: 409, .. }
+test "a team that has 20,000 lots can't add another" {
+  require_room(19_999)
+  expect require_room(20_000) fails error.Error { status: 409, .. }
 }

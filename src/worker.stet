@@ -4,18 +4,18 @@ import cores
 import error
 import json { Json }
 import tasks
-import server/attachments
 import server/http
 import server/jobs
 import server/private_rows { Private }
 import server/rules
 import server/saved_state { Tx }
+import server/store
 import ./access
-import ./lot { FileKind, Lot, LotFiles, Report, Status, WaferReport }
-import ./lot_files { Rejection, Source, Sources }
-import ./reconcile { AttributedWafer, Counts, Flag }
+import ./bulk
+import ./lot { FileKind, Lot, Report, Status, WaferSummary }
+import ./lot_files { Source, Sources }
+import ./reconcile { AttributedWafer }
 import ./state { database, State }
-import ./stored_files
 
 pub data Ticket { team: Text, lot: Text, upload_id: Text }
 pub Ticket is Json { is_saved = true }
@@ -43,78 +43,75 @@ pub fn add_workers(edit router: http.Router<Text>) {
 
 pub fn enqueue(edit tx: Tx, ticket: Ticket) { Reconciliations {}.add(edit tx, ticket.team, ticket) }
 
-// A job may run twice, or after its lot was deleted or replaced. It then finds nothing to do.
 fn work(job: jobs.Job<Ticket>) {
-  queued = access.queued_lot(database.state(), job) else return
-  sources = load(queued.files)
+  sources = store.read_state(database.state(), state => load(state, job)) else return
   outcome = cores.compute(() => Frozen.of(decide(sources))) else fail error.new(503, "canceled")
-  match outcome {
-    :rejected(rejection) => save_status(job, :rejected(rejection))
-    :flagged(flag) => save_status(job, :flagged(flag))
-    :reconciled(counts, wafers) => save_report(job, counts, wafers)
+  database.change(rules.no_caller(), (state, _) => settle(edit state, job, outcome))
+}
+
+// A job may run twice, or after its lot was deleted or replaced. This then returns none.
+fn queued_lot(state: State, job: jobs.Job<Ticket>) -> Lot? {
+  viewer = access.admit_job(job)
+  found = try viewer.read(try state.lots.get(viewer.key(job.value.lot)))
+  if found.upload_id == job.value.upload_id and found.status is :queued { found } else { none }
+}
+
+fn load(state: State, job: jobs.Job<Ticket>) -> Frozen<Sources>? {
+  queued = try queued_lot(state, job)
+  Frozen.of(Sources {
+    maps: load_each(state, job, queued, :map),
+    traveler: load_each(state, job, queued, :traveler).remove(0),
+    final_test: load_each(state, job, queued, :final_test).remove(0),
+  })
+}
+
+fn load_each(state: State, job: jobs.Job<Ticket>, queued: Lot, kind: FileKind) -> List<Source> {
+  var sources = List<Source>()
+  for at, file in queued.files.all {
+    if file.kind != kind { continue }
+    content = bulk.get(state.chunks, access.admit_job(job), queued.upload_id, :source, at)
+    sources.push(Source { name: file.name, content })
   }
+
+  sources
 }
 
-fn load(files: LotFiles) -> Sources {
-  Sources {
-    maps: load_each(files, :map),
-    traveler: load_each(files, :traveler).remove(0),
-    final_test: load_each(files, :final_test).remove(0),
-  }
-}
-
-fn load_each(files: LotFiles, kind: FileKind) -> List<Source> {
-  files.all
-    .filter(each => each.kind == kind)
-    .map(each => Source { name: each.name, content: stored_files.read(each.file) })
-}
-
-type Outcome = rejected(Rejection) | flagged(Flag) | reconciled(Counts, List<EncodedWafer>)
-data EncodedWafer { summary: lot.WaferSummary, dies: List<u8> }
+// The wafers are encoded beforehand, since other writers wait for the change that saves them.
+data Outcome { status: Status, encoded_wafers: List<List<u8>> = [] }
 
 fn decide(sources: Sources) -> Outcome {
-  evidence = lot_files.read(sources) catch rejection { return :rejected(rejection) }
+  evidence = lot_files.read(sources) catch rejection {
+    return Outcome { status: :rejected(rejection) }
+  }
+
   match reconcile.reconcile(evidence) {
-    :flagged(flag) => :flagged(flag)
-    :reconciled(wafers) => :reconciled(reconcile.count(wafers), wafers.map(encode))
+    :flagged(flag) => Outcome { status: :flagged(flag) }
+    :reconciled(wafers) => Outcome {
+      status: :reconciled(Report {
+        counts: reconcile.count(wafers),
+        wafers: wafers.map(summarize),
+      }),
+      encoded_wafers: wafers.map(bulk.encode_wafer),
+    }
   }
 }
 
-fn encode(attributed: AttributedWafer) -> EncodedWafer {
-  summary = lot.WaferSummary {
+fn summarize(attributed: AttributedWafer) -> WaferSummary {
+  WaferSummary {
     wafer: attributed.wafer.name,
     scrap: attributed.wafer.scrap,
     counts: reconcile.count([attributed]),
   }
-
-  EncodedWafer { summary, dies: stored_files.encode_wafer(attributed) }
 }
 
-fn save_status(job: jobs.Job<Ticket>, status: Status) {
-  database.change(rules.no_caller(), (state, _) => settle(edit state, job, status))
-}
+fn settle(edit state: State, job: jobs.Job<Ticket>, outcome: Outcome) {
+  queued = queued_lot(state, job) else return
+  viewer = access.admit_job(job)
+  bulk.remove_all(edit state.chunks, queued.upload_id)
+  for at, encoded in outcome.encoded_wafers {
+    bulk.put(edit state.chunks, viewer, queued.upload_id, :wafer, at, encoded)
+  }
 
-fn save_report(job: jobs.Job<Ticket>, counts: Counts, encoded: [EncodedWafer]) {
-  contents = encoded.map(wafer => wafer.dies[..])
-  folder = database.upload_folder()
-  attachments.create_many(
-    rules.no_caller(),
-    job.value.team,
-    folder,
-    contents,
-    database,
-    (state, _, files) => {
-      wafers = List.filled_by(files.size, at => WaferReport {
-        summary: encoded[at].summary,
-        dies: files[at],
-      })
-
-      settle(edit state, job, :reconciled(Report { counts, wafers }))
-    },
-  )
-}
-
-fn settle(edit state: State, job: jobs.Job<Ticket>, status: Status) {
-  queued = access.queued_lot(state, job) else return
-  state.lots.put((job.value.team, job.value.lot), Private(job.value.team, Lot { ..queued, status }))
+  settled = Lot { ..queued, status: outcome.status }
+  state.lots.put(viewer.key(job.value.lot), Private(viewer.team(), settled))
 }

@@ -7,7 +7,7 @@ import time
 import urllib.request
 from concurrent.futures import ThreadPoolExecutor
 
-MAX_BODY = 64 << 20
+MAX_BODY = 32 << 20
 
 
 def start():
@@ -59,7 +59,7 @@ def make_lot(wafers, side):
     broken = wafers >= 2
     started = wafers * side * side
     scrapped = broken * side * side
-    inked = (started - scrapped) // 10
+    inked = (wafers - broken) * side * len(range(0, side, 10))
     good = started - scrapped - inked - 50
     files = [("map", "wafer,x,y,bin\n" + rows.replace("@", str(n + 1))) for n in range(wafers)]
     files.append(("traveler", f"step,scrapped,broken\netch,,{2 if broken else ''}\n"))
@@ -88,8 +88,8 @@ def main():
     server = start()
     try:
         busy, urgent = Team("ann"), Team("bo")
-        try_largest(busy, "one-wafer", wafers=1, side=2250)
-        try_largest(busy, "most-wafers", wafers=200, side=160)
+        try_largest(busy, "one-wafer", wafers=1, side=1620)
+        try_largest(busy, "most-wafers", wafers=200, side=118)
 
         form, counts = make_lot(wafers=25, side=50)
         with ThreadPoolExecutor(32) as pool:

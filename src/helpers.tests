@@ -47,6 +47,9 @@ pub const maps = """
 
 pub const traveler = "step,scrapped,broken\nlitho,,\nbackgrind,,W2\n"
 
+// What `put_lot` comes to, with its usual test counts.
+pub const usual_counts = `{"started":12,"good":3,"scrapped":4,"inked":2,"failed":2,"unexplained":1}`
+
 // Each part of the form is its name and a file's text.
 pub fn put_form(client: TestClient, path: Str, parts: [(Str, Str)]) -> Reply {
   var body = ""

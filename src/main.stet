@@ -37,7 +37,6 @@ fn add_routes(edit router: http.Router<Text>) {
   uploads.add_routes(edit router)
   summaries.add_routes(edit router)
   dies.add_routes(edit router)
-  worker.add_workers(edit router)
   router.health("/healthz", () => true)
 }
 
@@ -45,8 +44,10 @@ fn sign_in(request: http.SignInRequest) -> auth.SignIn<Text> {
   members.identify_caller(request, database.members())
 }
 
+fn main() { serve(runs_jobs: true) }
+
 // HOSTS lists the names that the server answers to, and DATA is the folder for its data.
-fn main() {
+pub fn serve(runs_jobs: Bool) {
   system.private_file_modes()  // so that this machine's other users can't read what it saves
   host = settings.host("HOST") else "127.0.0.1"
   port = settings.port("PORT") else 8080
@@ -57,15 +58,10 @@ fn main() {
   with saved_state.Store =
       saved_state_disk.open(database, saved_state.Options { files: uploads.file_limits }) {
     cores.each(config.core_count(port), _ => {
-      http.serve(
-        host,
-        port,
-        http_config,
-        sign_in,
-        http.coded_errors,
-        add_routes,
-        store: database.upkeep(),
-      )
+      http.serve(host, port, http_config, sign_in, http.coded_errors, router => {
+        add_routes(edit router)
+        if runs_jobs { worker.add_workers(edit router) }
+      }, store: database.upkeep())
     })
   }
 }

@@ -6,6 +6,7 @@ import server/http { Request, Response, SignedIn }
 import server/private_rows { Private }
 import server/rules
 import server/saved_state { Tx }
+import server/slots
 import server/verbs { Verbs }
 import ./access { Viewer }
 import ./bulk
@@ -23,26 +24,50 @@ pub const file_limits = attachments.Options {
   max_files_per_owner: max_lots * (lot_files.max_wafers + 2),
 }
 
+// A team's other uploads wait with their bodies unread. Otherwise a burst would fill the memory for
+// bodies and the store's line of changes, and another team's upload would wait behind it.
+const uploads_at_once = 4
+
 const upload_limits = http.Options {
   max_body: 32 << 20,
-  time_limit: 5m,
+  stream_body: true,
+  time_limit: 15m,
   cpu: 2s,
   memory: 512 << 20,
 }
 
 pub fn add_routes(edit router: http.Router<Text>) {
   router.with(access.keys_too, open_to_keys => {
-    open_to_keys.with(upload_limits, group => group.write("PUT /teams/:team/lots/:name", upload))
+    open_to_keys.with(
+      upload_limits,
+      group => group.write_stream("PUT /teams/:team/lots/:name", upload),
+    )
   })
 
   router.stream("GET /teams/:team/lots/:name/files/:number", download)
   router.write("DELETE /teams/:team/lots/:name", delete)
 }
 
-fn upload(caller: SignedIn<Text>, team: Str, name: Name, form: multipart.Form) -> Response {
-  // This keeps a stranger's files off the disk. The change below checks again.
+fn upload(
+  caller: SignedIn<Text>,
+  edit out: http.Stream,
+  team: Str,
+  name: Name,
+  body: http.Later<multipart.Form>,
+) {
+  // This keeps a stranger out of the team's slots. The change that saves the lot checks again.
   _ = access.admit_uploader(database.state(), database.members(), caller, team)
 
+  response = slots.run_when_free("uploads of {team}", () => uploads_at_once, 10m, () => {
+    out.with_full_body(body, form => store_files(caller, team, name, form))
+  })
+
+  out.send(
+    response else fail error.new(429, "The team has too many uploads waiting.", code: "too_many")
+  )
+}
+
+fn store_files(caller: SignedIn<Text>, team: Str, name: Str, form: multipart.Form) -> Response {
   kinds = kinds_of(form)
   contents = form.files.map(file => file.content[..])
   attachments.create_many(

@@ -1,9 +1,7 @@
 import server/scenarios { set_disk_fault, wait }
-import ./helpers { TestTeam, maps, new_team, put_form, put_lot, traveler, with_server }
+import ./helpers { maps, new_team, put_form, put_lot, traveler, usual_counts, with_server }
 
 with scenarios
-
-const usual_counts = `{"started":12,"good":3,"scrapped":4,"inked":2,"failed":2,"unexplained":1}`
 
 test "an uploaded lot is reconciled, wafer by wafer" {
   with_server(() => {
@@ -79,28 +77,5 @@ test "a deleted lot's job doesn't settle the lot that takes its name" {
     })
 
     expect team.settled("A1").json_at("counts") == usual_counts
-  })
-}
-
-fn count_queued(team: TestTeam) -> Int {
-  team.lead.get("{team.path}/lots?limit=500").body.count(`"status":"queued"`)
-}
-
-test "one team's hundred lots don't keep another team's lot waiting" {
-  set_time_limit(2m)
-  with_server(() => {
-    (busy, urgent) = (new_team("ann"), new_team("bo"))
-    set_disk_fault(:slow(100ms))  // Work takes no time in a scene, so this makes the jobs slow.
-    statuses = tasks.map_index(100, n => put_lot(busy.lead, busy.lot("A{n}")).status())
-    expect statuses.all(status => status == 202)
-
-    backlog = count_queued(busy)
-    _ = put_lot(urgent.lead, urgent.lot("B1"))
-    expect urgent.settled("B1").json_at("counts") == usual_counts
-    expect backlog >= 90 and count_queued(busy) >= backlog - 10
-
-    for n in 0..100 {
-      expect busy.settled("A{n}").json_at("counts") == usual_counts
-    }
   })
 }

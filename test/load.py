@@ -91,7 +91,8 @@ def main():
         try_largest(busy, "one-wafer", wafers=1, side=1620)
         try_largest(busy, "most-wafers", wafers=200, side=118)
 
-        form, counts = make_lot(wafers=25, side=50)
+        # With few files and many dies, a lot takes much longer to reconcile than to upload.
+        form, counts = make_lot(wafers=3, side=150)
         with ThreadPoolExecutor(32) as pool:
             list(pool.map(lambda n: busy.upload(f"A{n}", form), range(100)))
         urgent.upload("B1", form)

@@ -38,6 +38,21 @@ test "the three kinds of file are lined up" {
   expect lot.final_test == FinalTest { good: 1, failed: 2 }
 }
 
+fn scrap_after(steps: Str) -> Scrap? {
+  read_texts([one_die], "step,scrapped,broken\n{steps}").wafers[0].scrap
+}
+
+test "a wafer that one step lists as both scrapped and broken was broken" {
+  expect scrap_after("etch,W1,W1\n") == Scrap { step: "etch", cause: :broken }
+  expect read_texts([one_die], "broken,scrapped,step\nW1,W1,etch\n").wafers[0].scrap
+    == Scrap { step: "etch", cause: :broken }
+}
+
+test "a wafer was lost at the first step that lists it, whatever later ones say" {
+  expect scrap_after("etch,W1,\nreview,,W1\n") == Scrap { step: "etch", cause: :scrapped }
+  expect scrap_after("etch,,W1\nreview,W1,\n") == Scrap { step: "etch", cause: :broken }
+}
+
 test "a map's result column overrides its bin" {
   lot = read_texts(["wafer,x,y,bin,result\nW1,0,0,2,pass\nW1,1,0,1,fail\nW1,2,0,1,\nW1,3,0,2,\n"])
   expect lot.wafers[0].dies.map(die => die.is_bad) == [false, true, false, true]
@@ -75,6 +90,26 @@ test "a lot has at most 200 wafers" {
   rows = List.filled_by(201, n => "W{n},0,0,1\n")
   expect reason(["wafer,x,y,bin\n" + rows[..200].join("")]) == "accepted"
   expect reason(["wafer,x,y,bin\n" + rows.join("")]) == "the maps have more than 200 wafers"
+}
+
+test "coordinates, bins and names are read up to their limits, and no further" {
+  corners = "wafer,x,y,bin\nW1,32767,32767,0\nW1,-32768,32767,1\nW1,32767,-32768,65535\n"
+  expect read_texts([corners]).wafers[0].dies == [
+    Die { x: 32767, y: -32768, bin: 65535, is_bad: true },
+    Die { x: -32768, y: 32767, bin: 1, is_bad: false },
+    Die { x: 32767, y: 32767, bin: 0, is_bad: true },
+  ]
+  expect reason([one_die + each("W1,-32769,0,1", "W1,0,32768,1", "W1,1,0,65536")])
+    .starts_with("map.csv: ")
+
+  expect reason([one_die + "9a.B_-".pad_end(64, 'c') + ",0,0,1"]) == "accepted"
+  expect reason([one_die + "w1,0,0,1"]) == "accepted"
+  for name in ["c".repeat(65), ".a", "a/b", "a b", "é"] {
+    expect reason(["{one_die}{name},0,0,1"]).starts_with("map.csv: wafer: ")
+  }
+
+  expect scrap_after("{"é".repeat(200)},W1,\n")?.step == "é".repeat(200)
+  expect scrap_after("{"é".repeat(201)},W1,\n") fails Rejection { .. }
 }
 
 test "the order of the maps and their rows doesn't matter" (

@@ -1,4 +1,5 @@
 import random
+import ./model { Draw, ModelLot, WaferName }
 
 const one_die = "wafer,x,y,bin\nW1,0,0,1\n"
 const no_scrap = "step,scrapped,broken\netch,,\n"
@@ -128,6 +129,40 @@ test "the order of the maps and their rows doesn't matter" (
   cut = rng.below(rows.size)
   halves = ["wafer,x,y,bin\n" + rows[..cut].join(""), "wafer,x,y,bin\n" + rows[cut..].join("")]
   expect read_texts([halves[0], halves[1]]) == in_order
+}
+
+fn read_model(lot: ModelLot) -> Evidence {
+  maps = lot.maps()
+  read_texts([maps[0], maps[1]], lot.traveler(), lot.final_test())
+}
+
+test "a generated lot is read as the model says" (draw: Draw) {
+  lot = draw.lot()
+  evidence = read_model(lot)
+  expect evidence.final_test == FinalTest { good: u32(lot.good), failed: u32(lot.failed) }
+  expect evidence.wafers.map(wafer => wafer.name).join(" ")
+    == lot.wafers().map(name => name.label).join(" ")
+  for at, name in lot.wafers() {
+    wafer = evidence.wafers[at]
+    expect wafer.scrap.map(scrap => (scrap.step, "{scrap.cause.name}")) == lot.loss_of(name)
+    expect wafer.dies == lot.dies_on(name).map(die => {
+      Die { x: i16(die.x), y: i16(die.y), bin: u16(die.bin.number), is_bad: die.bin.is_bad }
+    })
+  }
+}
+
+test "a die that's listed twice is found, wherever it is" (draw: Draw, pick: u8, bin: model.Bin) {
+  var lot = draw.lot()
+  lot.dies.push(model.ModelDie { ..lot.dies[Int(pick) % lot.dies.size], bin })
+  expect read_model(lot) fails e and e.reason.ends_with("twice")
+}
+
+test "a lost wafer that has no map is found, wherever it is" (draw: Draw, pick: u8) {
+  var lot = draw.lot()
+  unmapped = WaferName.all.first_where(name => not lot.wafers().has(name)) else return
+  edit step = lot.steps[Int(pick) % lot.steps.size]
+  if each(false, true) { step.broken = [unmapped] } else { step.scrapped = [unmapped] }
+  expect read_model(lot) fails e and e.reason.ends_with("but has no map")
 }
 
 test "no bytes cause a panic" (map: List<u8>, traveler: Text, final_test: Text) {

@@ -1,0 +1,95 @@
+// Small generated lots, and what SPEC.md and NOTES.md say of them. This shares no code with the
+// server, so that one slip can't be in both.
+
+// In the order that wafers are listed.
+pub table WaferName | label: Str {
+  upper_2 | "W2"
+  lower_2 | "w2"
+  upper_10 | "W10"
+  upper_11 | "W11"
+}
+
+pub table Bin | number: Int | result: Str | is_bad: Bool {
+  passing     | 1 | ""     | false
+  failing     | 7 | ""     | true
+  made_to_pass | 2 | "pass" | false
+  made_to_fail | 1 | "fail" | true
+}
+
+pub type Coordinate = Int where -2 <= it <= 2
+pub data ModelDie { wafer: WaferName, x: Coordinate, y: Coordinate, bin: Bin }
+
+type FewWafers = List<WaferName> where it.size <= 2
+pub data ModelStep { scrapped: FewWafers, broken: FewWafers }
+
+type FewDies = List<ModelDie> where it.size <= 30
+type FewSteps = List<ModelStep> where it.size <= 3
+
+// What a test draws. Random files would nearly all be rejected or flagged, so `lot` tidies it.
+pub data Draw { first: ModelDie, dies: FewDies, steps: FewSteps, cut: u8, good: u8, failed: u8 }
+
+// The first `cut` dies are in one map file, and the rest in another.
+pub data ModelLot { dies: List<ModelDie>, cut: Int, steps: List<ModelStep>, good: Int, failed: Int }
+
+// Returns a lot that can be lined up. Its final test reports at most one part too many.
+pub fn Draw.lot(self) -> ModelLot {
+  var dies: List<ModelDie> = [@first]
+  for die in @dies {
+    if not dies.any(other => other.place() == die.place()) { dies.push(die) }
+  }
+
+  mapped = dies.map(die => die.wafer)
+  steps = [ModelStep { scrapped: [], broken: [] }] + @steps.map(step => ModelStep {
+    scrapped: step.scrapped.filter(name => mapped.has(name)),
+    broken: step.broken.filter(name => mapped.has(name)),
+  })
+
+  var lot = ModelLot { dies, cut: Int(@cut) % dies.size, steps, good: 0, failed: 0 }
+  lot.good = Int(@good) % (lot.allowed() + 2)
+  lot.failed = Int(@failed) % (lot.allowed() + 2 - lot.good)
+  lot
+}
+
+fn ModelDie.place(self) -> (WaferName, Int, Int) { (@wafer, @x, @y) }
+
+pub fn ModelLot.maps(self) -> List<Text> { [map_of(@dies[..@cut]), map_of(@dies[@cut..])] }
+
+fn map_of(dies: [ModelDie]) -> Text {
+  rows = dies.map(die => "{die.wafer.label},{die.x},{die.y},{die.bin.number},{die.bin.result}\n")
+  "wafer,x,y,bin,result\n" + rows.join("")
+}
+
+pub fn ModelLot.traveler(self) -> Text {
+  var text = "step,scrapped,broken\n"
+  for at, step in @steps {
+    text.add("step {at},{spaced(step.scrapped)},{spaced(step.broken)}\n")
+  }
+
+  text
+}
+
+fn spaced(names: [WaferName]) -> Text { names.map(name => name.label).join(" ") }
+
+pub fn ModelLot.final_test(self) -> Text { "good,failed\n{@good},{@failed}\n" }
+
+pub fn ModelLot.wafers(self) -> List<WaferName> {
+  WaferName.all.filter(name => @dies.any(die => die.wafer == name))
+}
+
+pub fn ModelLot.dies_on(self, name: WaferName) -> List<ModelDie> {
+  @dies.filter(die => die.wafer == name).sorted_by(die => (die.y, die.x))
+}
+
+// The step at which the wafer was lost, and the cause.
+pub fn ModelLot.loss_of(self, name: WaferName) -> (Text, Text)? {
+  at = try @steps.find_where(step => step.scrapped.has(name) or step.broken.has(name))
+  ("step {at}", if @steps[at].broken.has(name) { "broken" } else { "scrapped" })
+}
+
+// Returns none if the die went to assembly.
+pub fn ModelLot.traced_fate(self, die: ModelDie) -> Text? {
+  if @loss_of(die.wafer) is not none { return "scrapped" }
+  if die.bin.is_bad { "inked" } else { none }
+}
+
+pub fn ModelLot.allowed(self) -> Int { @dies.count(die => @traced_fate(die) is none) }

@@ -43,14 +43,7 @@ fn MapRow.die(self) -> Die {
 
 fn read_maps(maps: [Source]) -> List<Wafer> {
   var dies_by_wafer = Map<Text, List<Die>>()
-  for source in maps {
-    each_row<MapRow>(source, optional: ["result"], row => {
-      dies_by_wafer.get_or_insert(row.wafer, []).push(row.die())
-      if dies_by_wafer.size > max_wafers {
-        fail Rejection { reason: "the maps have more than {max_wafers} wafers" }
-      }
-    })
-  }
+  for source in maps { add_map(source, edit dies_by_wafer) }
 
   if dies_by_wafer.is_empty() { fail Rejection { reason: "the maps have no dies" } }
 
@@ -58,6 +51,16 @@ fn read_maps(maps: [Source]) -> List<Wafer> {
   wafers.sort_by(wafer => (wafer.name.size, wafer.name[..]))  // so that W2 comes before W10
   for edit wafer in wafers { sort_dies(edit wafer) }
   wafers
+}
+
+fn add_map(source: Source, edit dies_by_wafer: Map<Text, List<Die>>) {
+  var reader = open(source)
+  while next_row<MapRow>(source, edit reader) is some(row) {
+    dies_by_wafer.get_or_insert(row.wafer, []).push(row.die())
+    if dies_by_wafer.size > max_wafers {
+      fail Rejection { reason: "the maps have more than {max_wafers} wafers" }
+    }
+  }
 }
 
 fn sort_dies(edit wafer: Wafer) {
@@ -75,23 +78,34 @@ data TravelerRow is csv.Csv { step: StepName, scrapped: Text, broken: Text }
 
 fn apply_traveler(traveler: Source, edit wafers: List<Wafer>) {
   positions = Map.of_pairs(List.filled_by(wafers.size, at => (wafers[at].name, at)))
-  var has_steps = false
-  each_row<TravelerRow>(traveler, optional: [], row => {
+  var reader = open(traveler), has_steps = false
+  while next_row<TravelerRow>(traveler, edit reader) is some(row) {
     has_steps = true
-    for (cause, names) in [(ScrapCause.broken, row.broken), (ScrapCause.scrapped, row.scrapped)] {
-      for name in names.words() {
-        at = positions.get(name) else fail Rejection {
-          reason: "{traveler.name}: wafer {name.first_bytes(64)} is {cause.name} at {row.step}, but has no map",
-        }
-
-        // A broken wafer is often scrapped at a later step too. It was lost at the first.
-        if wafers[at].scrap is none { wafers[at].scrap = Scrap { step: row.step, cause } }
-      }
-    }
-  })
+    mark_lost(traveler, positions, row.broken, row.step, :broken, edit wafers)
+    mark_lost(traveler, positions, row.scrapped, row.step, :scrapped, edit wafers)
+  }
 
   if not has_steps {
     fail Rejection { reason: "{traveler.name}: it has no steps" }
+  }
+}
+
+// `positions` says where each wafer is in `wafers`.
+fn mark_lost(
+  traveler: Source,
+  positions: Map<Text, Int>,
+  names: Str,
+  step: Str,
+  cause: ScrapCause,
+  edit wafers: List<Wafer>,
+) {
+  for name in names.words() {
+    at = positions.get(name) else fail Rejection {
+      reason: "{traveler.name}: wafer {name.first_bytes(64)} is {cause.name} at {step}, but has no map",
+    }
+
+    // A broken wafer is often scrapped at a later step too. It was lost at the first.
+    if wafers[at].scrap is none { wafers[at].scrap = Scrap { step, cause } }
   }
 }
 
@@ -99,32 +113,38 @@ data TestRow is csv.Csv { good: u32, failed: u32 }
 
 // A second row could be a total or a retest, so adding rows up might count a part twice.
 fn read_final_test(source: Source) -> FinalTest {
-  var counts: FinalTest? = none
-  each_row<TestRow>(source, optional: [], row => {
-    if counts is not none {
-      fail Rejection { reason: "{source.name}: it has more than one row" }
-    }
+  var reader = open(source)
+  row = next_row<TestRow>(source, edit reader)
+    else fail Rejection { reason: "{source.name}: it has no counts" }
+  if next_row<TestRow>(source, edit reader) is not none {
+    fail Rejection { reason: "{source.name}: it has more than one row" }
+  }
 
-    counts = FinalTest { good: row.good, failed: row.failed }
-  })
-
-  counts else fail Rejection { reason: "{source.name}: it has no counts" }
+  FinalTest { good: row.good, failed: row.failed }
 }
 
-// `optional` lists the columns that the file may lack.
-fn each_row<Row: csv.Csv + Owned>(source: Source, optional: [Str], use: fn(Row) fails Rejection) {
+// Returns a reader that's just past the file's header.
+fn open(source: Source) -> csv.Reader {
   text = source.content.utf8() else fail Rejection { reason: "{source.name}: it isn't UTF-8 text" }
-  options = csv.RecordOptions { allow_missing: optional, trim_cells: true }
   {
     var reader = csv.named_reader(text, ',', max_cells: max_columns)
     reader.rename_columns(name => name.trim().lower_ascii())
     if reader.names.is_empty() { fail Rejection { reason: "{source.name}: it's empty" } }
-    while reader.next() { use(reader.decode<Row>(options)) }
+    reader
+  } catch csv.ParseError(problem) {
+    fail Rejection { reason: "{source.name}: {problem}" }
+  }
+}
+
+// Returns none at the end of the file. A map's `result` is the only column that may be left out.
+fn next_row<Row: csv.Csv + Owned>(source: Source, edit reader: csv.Reader) -> Row? {
+  {
+    if not reader.next() { return none }
+    reader.decode<Row>(csv.RecordOptions { allow_missing: ["result"], trim_cells: true })
   } catch e {
     match e {
       csv.ParseError(problem) => fail Rejection { reason: "{source.name}: {problem}" }
       csv.RecordError(problem) => fail Rejection { reason: "{source.name}: {problem}" }
-      Rejection(rejection) => fail rejection
     }
   }
 }

@@ -1,4 +1,6 @@
 // Reads a lot's CSV files and lines them up. README.md describes their columns.
+part wafer_maps
+
 import csv
 import ./reconcile { Die, Evidence, FinalTest, Scrap, ScrapCause, Wafer }
 
@@ -6,7 +8,6 @@ import ./reconcile { Die, Evidence, FinalTest, Scrap, ScrapCause, Wafer }
 pub const max_wafers = 200
 
 const max_columns = 1_000
-const passing_bin = 1
 
 // The name of a lot or a wafer, which is safe in a path, a file's name and a spreadsheet.
 pub type Name = Text
@@ -29,48 +30,6 @@ pub fn read(sources: Sources) -> Evidence uses nothing {
   var wafers = read_maps(sources.maps)
   apply_traveler(sources.traveler, edit wafers)
   Evidence { wafers, final_test: read_final_test(sources.final_test) }
-}
-
-type Sorted = pass | bad
-Sorted is csv.Csv { bad as "fail" }
-
-data MapRow is csv.Csv { wafer: Name, x: i16, y: i16, bin: u16, result: Sorted? }
-
-fn MapRow.die(self) -> Die {
-  is_bad = if @result is some(result) { result is :bad } else { @bin != passing_bin }
-  Die { x: @x, y: @y, bin: @bin, is_bad }
-}
-
-fn read_maps(maps: [Source]) -> List<Wafer> {
-  var dies_by_wafer = Map<Text, List<Die>>()
-  for source in maps { add_map(source, edit dies_by_wafer) }
-
-  if dies_by_wafer.is_empty() { fail Rejection { reason: "the maps have no dies" } }
-
-  var wafers = dies_by_wafer.map((name, dies) => Wafer { name, scrap: none, dies })
-  wafers.sort_by(wafer => (wafer.name.size, wafer.name[..]))  // so that W2 comes before W10
-  for edit wafer in wafers { sort_dies(edit wafer) }
-  wafers
-}
-
-fn add_map(source: Source, edit dies_by_wafer: Map<Text, List<Die>>) {
-  var reader = open(source)
-  while next_row<MapRow>(source, edit reader) is some(row) {
-    dies_by_wafer.get_or_insert(row.wafer, []).push(row.die())
-    if dies_by_wafer.size > max_wafers {
-      fail Rejection { reason: "the maps have more than {max_wafers} wafers" }
-    }
-  }
-}
-
-fn sort_dies(edit wafer: Wafer) {
-  wafer.dies.sort_by_int(die => Int(die.y) * 65_536 + die.x)
-  for at in 1..wafer.dies.size {
-    (previous, die) = (wafer.dies[at - 1], wafer.dies[at])
-    if previous.x == die.x and previous.y == die.y {
-      fail Rejection { reason: "the maps list die ({die.x}, {die.y}) of wafer {wafer.name} twice" }
-    }
-  }
 }
 
 type StepName = Text where 1 <= it.char_count() <= 200
@@ -121,6 +80,15 @@ fn read_final_test(source: Source) -> FinalTest {
   }
 
   FinalTest { good: row.good, failed: row.failed }
+}
+
+// All of a file's rows at once, which is what the claims mean by its rows. Only they call this,
+// since it could take gigabytes. The code reads a row at a time, and is proved to keep in step with
+// it.
+fn rows_in<Row: csv.Csv + Owned>(source: Source) -> List<Row> {
+  var reader = open(source), rows = List<Row>()
+  while next_row<Row>(source, edit reader) is some(row) { rows.push(row) }
+  rows
 }
 
 // Returns a reader that's just past the file's header.

@@ -1,5 +1,5 @@
 // Reads a lot's CSV files and lines them up. README.md describes their columns.
-part wafer_maps
+part traveler, wafer_maps
 
 import csv
 import ./reconcile { Die, Evidence, FinalTest, Scrap, ScrapCause, Wafer }
@@ -27,51 +27,47 @@ pub data Rejection { reason: Text }
 
 // The result doesn't depend on the order of the maps, or of their rows.
 pub fn read(sources: Sources) -> Evidence uses nothing {
+  claim if succeeds { next_row never failed }
+  claim if succeeds and map_rows(sources.maps) returns rows {
+    has_each_row_once(result.wafers, rows)
+  }
+
+  claim if succeeds and rows_in<TravelerRow>(sources.traveler) returns steps {
+    follows(result.wafers, steps)
+  }
+
+  claim if succeeds and rows_in<TestRow>(sources.final_test) returns rows {
+    says(rows, result.final_test)
+  }
+
+  // The harm: no wafer or die is there twice, to be counted twice.
+  claim if succeeds {
+    names_differ(result.wafers) and every wafer in result.wafers { is_in_order(wafer.dies) }
+  }
+
+  // The harm: no wafer that the traveler lists is taken for whole, and no other is written off.
+  claim if succeeds and rows_in<TravelerRow>(sources.traveler) returns steps {
+    every name: Text {
+      is_listed(steps, name)
+        == result.wafers.any(wafer => wafer.name == name and wafer.scrap is not none)
+    }
+  }
+
   var wafers = read_maps(sources.maps)
   apply_traveler(sources.traveler, edit wafers)
   Evidence { wafers, final_test: read_final_test(sources.final_test) }
 }
 
-type StepName = Text where 1 <= it.char_count() <= 200
-data TravelerRow is csv.Csv { step: StepName, scrapped: Text, broken: Text }
-
-fn apply_traveler(traveler: Source, edit wafers: List<Wafer>) {
-  positions = Map.of_pairs(List.filled_by(wafers.size, at => (wafers[at].name, at)))
-  var reader = open(traveler), has_steps = false
-  while next_row<TravelerRow>(traveler, edit reader) is some(row) {
-    has_steps = true
-    mark_lost(traveler, positions, row.broken, row.step, :broken, edit wafers)
-    mark_lost(traveler, positions, row.scrapped, row.step, :scrapped, edit wafers)
-  }
-
-  if not has_steps {
-    fail Rejection { reason: "{traveler.name}: it has no steps" }
-  }
-}
-
-// `positions` says where each wafer is in `wafers`.
-fn mark_lost(
-  traveler: Source,
-  positions: Map<Text, Int>,
-  names: Str,
-  step: Str,
-  cause: ScrapCause,
-  edit wafers: List<Wafer>,
-) {
-  for name in names.words() {
-    at = positions.get(name) else fail Rejection {
-      reason: "{traveler.name}: wafer {name.first_bytes(64)} is {cause.name} at {step}, but has no map",
-    }
-
-    // A broken wafer is often scrapped at a later step too. It was lost at the first.
-    if wafers[at].scrap is none { wafers[at].scrap = Scrap { step, cause } }
-  }
-}
-
 data TestRow is csv.Csv { good: u32, failed: u32 }
+
+spec fn says(rows: [TestRow], counts: FinalTest) -> Bool {
+  rows == [TestRow { good: counts.good, failed: counts.failed }]
+}
 
 // A second row could be a total or a retest, so adding rows up might count a part twice.
 fn read_final_test(source: Source) -> FinalTest {
+  claim if succeeds and rows_in<TestRow>(source) returns rows { says(rows, result) }
+
   var reader = open(source)
   row = next_row<TestRow>(source, edit reader)
     else fail Rejection { reason: "{source.name}: it has no counts" }
@@ -79,6 +75,15 @@ fn read_final_test(source: Source) -> FinalTest {
     fail Rejection { reason: "{source.name}: it has more than one row" }
   }
 
+  prove if rows_in<TestRow>(source) returns _ {
+    rows_in<TestRow>.given(source).after(0).rows.is_empty()
+  }
+
+  prove if rows_in<TestRow>(source) returns _ {
+    rows_in<TestRow>.given(source).after(1).rows == [row]
+  }
+
+  prove if rows_in<TestRow>(source) returns _ { rows_in<TestRow>.given(source).passes() == 1 }
   FinalTest { good: row.good, failed: row.failed }
 }
 

@@ -47,11 +47,21 @@ pub fn remove_all(edit chunks: Chunks, upload_id: Str) {
 
 data SavedWafer is Bytes { attributed: AttributedWafer }
 
+pub spec fn spells_wafer(content: [u8], attributed: AttributedWafer) -> Bool {
+  bytes.spells(content, SavedWafer { attributed })
+}
+
 pub fn encode_wafer(attributed: AttributedWafer) -> List<u8> {
+  claim spells_wafer(result, attributed)
+
   bytes.encode(SavedWafer { attributed })
 }
 
 pub fn decode_wafer(content: [u8]) -> AttributedWafer {
+  claim every attributed: AttributedWafer {
+    if spells_wafer(content, attributed) { succeeds and result == attributed }
+  }
+
   saved = bytes.try_decode<SavedWafer>(content) else fail error.other("a wafer's dies are damaged")
   saved.attributed
 }

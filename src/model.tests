@@ -3,17 +3,17 @@
 
 // In the order that wafers are listed.
 pub table WaferName | label: Str {
-  upper_2 | "W2"
-  lower_2 | "w2"
-  upper_10 | "W10"
-  upper_11 | "W11"
+  upper_2           | "W2"
+  lower_2           | "w2"
+  upper_10          | "W10"
+  upper_11          | "W11"
 }
 
-pub table Bin | number: Int | result: Str | is_bad: Bool {
-  passing     | 1 | ""     | false
-  failing     | 7 | ""     | true
-  made_to_pass | 2 | "pass" | false
-  made_to_fail | 1 | "fail" | true
+pub table Bin  | number: Int | result: Str | is_bad: Bool {
+  passing      | 1           | ""          | false
+  failing      | 7           | ""          | true
+  made_to_pass | 2           | "pass"      | false
+  made_to_fail | 1           | "fail"      | true
 }
 
 pub type Coordinate = Int where -2 <= it <= 2

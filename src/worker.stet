@@ -12,9 +12,9 @@ import server/saved_state { Tx }
 import server/store
 import ./access
 import ./bulk
-import ./lot { FileKind, Lot, Report, Status, WaferSummary }
+import ./decision { Outcome, decide }
+import ./lot { FileKind, Lot }
 import ./lot_files { Source, Sources }
-import ./reconcile { AttributedWafer }
 import ./state { database, State }
 
 pub data Ticket { team: Text, lot: Text, upload_id: Text }
@@ -74,34 +74,6 @@ fn load_each(state: State, job: jobs.Job<Ticket>, queued: Lot, kind: FileKind) -
   }
 
   sources
-}
-
-// The wafers are encoded beforehand, since other writers wait for the change that saves them.
-data Outcome { status: Status, encoded_wafers: List<List<u8>> = [] }
-
-fn decide(sources: Sources) -> Outcome {
-  evidence = lot_files.read(sources) catch rejection {
-    return Outcome { status: :rejected(rejection) }
-  }
-
-  match reconcile.reconcile(evidence) {
-    :flagged(flag) => Outcome { status: :flagged(flag) }
-    :reconciled(wafers) => Outcome {
-      status: :reconciled(Report {
-        counts: reconcile.count(wafers),
-        wafers: wafers.map(summarize),
-      }),
-      encoded_wafers: wafers.map(bulk.encode_wafer),
-    }
-  }
-}
-
-fn summarize(attributed: AttributedWafer) -> WaferSummary {
-  WaferSummary {
-    wafer: attributed.wafer.name,
-    scrap: attributed.wafer.scrap,
-    counts: reconcile.count([attributed]),
-  }
 }
 
 fn settle(edit state: State, job: jobs.Job<Ticket>, outcome: Outcome) {

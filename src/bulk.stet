@@ -18,30 +18,83 @@ pub type Chunks = store.Table<(Text, Text, Int, Int), Private<Chunk>, store.OnDi
 
 const chunk_size = 256 << 10
 
-pub fn put(
-  edit chunks: Chunks,
-  viewer: Viewer,
-  upload_id: Str,
-  kind: Kind,
-  at: Size,
-  content: [u8],
-) {
-  for start in 0..content.size by chunk_size {
-    chunk = Chunk { content: content[start..].first_items(chunk_size) }
-    chunks.insert((upload_id, kind.name, at, start / chunk_size), Private(viewer.team(), chunk))
+// One file or wafer of an upload.
+pub data Part { upload_id: Str, kind: Kind, at: Size }
+
+fn Part.key(self, chunk_at: Int) -> (Text, Text, Int, Int) {
+  (@upload_id, @kind.name, @at, chunk_at)
+}
+
+// The part's first `count` chunks are those of `content`, and it has no others.
+spec fn has_chunks(chunks: Chunks, viewer: Viewer, part: Part, content: [u8], count: Int) -> Bool {
+  every n: Int {
+    if 0 <= n < count {
+      chunks.row(part.key(n)) is some(row)
+        and viewer.read(row) is some(chunk)
+        and n * chunk_size < content.size
+        and chunk.content == content[n * chunk_size..min(n * chunk_size + chunk_size, content.size)]
+    } else {
+      chunks.row(part.key(n)) is none
+    }
   }
 }
 
-pub fn get(chunks: Chunks, viewer: Viewer, upload_id: Str, kind: Kind, at: Size) -> List<u8> {
-  var content = List<u8>()
-  for row in chunks.all().under((upload_id, kind.name, at)) {
-    content.extend(viewer.open(row.value()).content)
+pub spec fn holds(chunks: Chunks, viewer: Viewer, part: Part, content: [u8]) -> Bool {
+  has_chunks(chunks, viewer, part, content, (content.size + chunk_size - 1) / chunk_size)
+}
+
+pub spec fn differ_only_in_part(chunks: Chunks, before: Chunks, part: Part) -> Bool {
+  every key: (Text, Text, Int, Int) {
+    key == part.key(key.3) or identical(chunks.row(key), before.row(key))
+  }
+}
+
+pub fn put(edit chunks: Chunks, viewer: Viewer, part: Part, content: [u8]) {
+  claim if holds(old chunks, viewer, part, []) { holds(chunks, viewer, part, content) }
+  claim differ_only_in_part(chunks, old chunks, part)
+
+  for n in 0..content.size.ceil_div(chunk_size) {
+    invariant if holds(old chunks, viewer, part, []) {
+      has_chunks(chunks, viewer, part, content, n)
+    }
+
+    invariant differ_only_in_part(chunks, old chunks, part)
+
+    chunk = Chunk { content: content[n * chunk_size..].first_items(chunk_size) }
+    chunks.insert(part.key(n), Private(viewer.team(), chunk))
+  }
+}
+
+pub fn get(chunks: Chunks, viewer: Viewer, part: Part) -> List<u8> {
+  claim every stored: List<u8> {
+    if holds(chunks, viewer, part, stored) { succeeds and result == stored }
+  }
+
+  var content = List<u8>(), n = 0
+  while chunks.get(part.key(n)) is some(row) {
+    invariant n >= 0
+    invariant every stored: List<u8> {
+      if holds(chunks, viewer, part, stored) {
+        content == stored[..min(n * chunk_size, stored.size)]
+      }
+    }
+
+    content.extend(viewer.open(row).content)
+    n += 1
   }
 
   content
 }
 
 pub fn remove_all(edit chunks: Chunks, upload_id: Str) {
+  claim every key: (Text, Text, Int, Int) {
+    if key.0 == upload_id {
+      chunks.row(key) is none
+    } else {
+      identical(chunks.row(key), (old chunks).row(key))
+    }
+  }
+
   _ = chunks.remove_range(:under(upload_id))
 }
 

@@ -42,7 +42,7 @@ fn read_wafer(
       fail error.conflict("The lot was replaced.", code: "replaced")
     }
 
-    Frozen.of(bulk.get(state.chunks, viewer, upload_id, :wafer, at))
+    Frozen.of(bulk.get(state.chunks, viewer, bulk.Part { upload_id, kind: :wafer, at }))
   })
 
   request.compute(() => Frozen.of(bulk.decode_wafer(content)))

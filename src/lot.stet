@@ -1,5 +1,6 @@
 // What's stored about a lot.
 import server/attachments
+import ./bulk
 import ./lot_files { Rejection }
 import ./reconcile { Counts, Flag, Scrap }
 
@@ -39,4 +40,9 @@ pub data Lot {
   uploaded_by: Text,
   files: LotFiles,
   status: Status,
+}
+
+// Where one of the lot's files or wafers is kept.
+pub fn Lot.part(self, kind: bulk.Kind, at: Size) -> bulk.Part {
+  bulk.Part { upload_id: @upload_id, kind, at }
 }

@@ -148,7 +148,7 @@ fn save(
 
   state.lots.put(key, Private(viewer.team(), new))
   for at, content in contents {
-    bulk.put(edit state.chunks, viewer, new.upload_id, :source, at, content)
+    bulk.put(edit state.chunks, viewer, new.part(:source, at), content)
   }
 
   worker.enqueue(edit tx, Ticket { team: viewer.team(), lot: name, upload_id: new.upload_id })

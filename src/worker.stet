@@ -69,7 +69,7 @@ fn load_each(state: State, job: jobs.Job<Ticket>, queued: Lot, kind: FileKind) -
   var sources = List<Source>()
   for at, file in queued.files.all {
     if file.kind != kind { continue }
-    content = bulk.get(state.chunks, access.admit_job(job), queued.upload_id, :source, at)
+    content = bulk.get(state.chunks, access.admit_job(job), queued.part(:source, at))
     sources.push(Source { name: file.name, content })
   }
 
@@ -81,7 +81,7 @@ fn settle(edit state: State, job: jobs.Job<Ticket>, outcome: Outcome) {
   viewer = access.admit_job(job)
   bulk.remove_all(edit state.chunks, queued.upload_id)
   for at, encoded in outcome.encoded_wafers {
-    bulk.put(edit state.chunks, viewer, queued.upload_id, :wafer, at, encoded)
+    bulk.put(edit state.chunks, viewer, queued.part(:wafer, at), encoded)
   }
 
   settled = Lot { ..queued, status: outcome.status }

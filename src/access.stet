@@ -76,6 +76,11 @@ pub fn Viewer.open<Row: Copy + Owned>(self, stored: Private<Row>?) -> Row {
   error.found(stored?.read(@reader))
 }
 
+// The team's lot of that name, for claims.
+pub spec fn Viewer.stored_lot(self, state: State, name: Str) -> Lot? {
+  @read(try state.lots.row(@key(name)))
+}
+
 pub fn lot(state: State, caller: SignedIn<Text>, team: Str, name: Str, action: Action) -> Lot {
   viewer = admit(state, caller, team, action)
   viewer.open(state.lots.get(viewer.key(name)))

@@ -43,13 +43,56 @@ pub spec fn holds(chunks: Chunks, viewer: Viewer, part: Part, content: [u8]) -> 
   has_chunks(chunks, viewer, part, content, (content.size + chunk_size - 1) / chunk_size)
 }
 
-pub spec fn differ_only_in_part(chunks: Chunks, before: Chunks, part: Part) -> Bool {
+spec fn differ_only_in_part(chunks: Chunks, before: Chunks, part: Part) -> Bool {
   every key: (Text, Text, Int, Int) {
     key == part.key(key.3) or identical(chunks.row(key), before.row(key))
   }
 }
 
-pub fn put(edit chunks: Chunks, viewer: Viewer, part: Part, content: [u8]) {
+pub spec fn differ_only_in_upload(chunks: Chunks, before: Chunks, upload_id: Str) -> Bool {
+  every key: (Text, Text, Int, Int) {
+    key.0 == upload_id or identical(chunks.row(key), before.row(key))
+  }
+}
+
+pub spec fn lacks_upload(chunks: Chunks, upload_id: Str) -> Bool {
+  every key: (Text, Text, Int, Int) { key.0 != upload_id or chunks.row(key) is none }
+}
+
+pub spec fn holds_all(
+  chunks: Chunks,
+  viewer: Viewer,
+  upload_id: Str,
+  kind: Kind,
+  contents: [[u8]],
+) -> Bool {
+  every at in 0..contents.size {
+    holds(chunks, viewer, Part { upload_id, kind, at }, contents[at])
+  }
+}
+
+// Stores all of an upload's files, or all of its wafers.
+pub fn put_all(edit chunks: Chunks, viewer: Viewer, upload_id: Str, kind: Kind, contents: [[u8]]) {
+  claim if lacks_upload(old chunks, upload_id) {
+    holds_all(chunks, viewer, upload_id, kind, contents)
+  }
+
+  claim differ_only_in_upload(chunks, old chunks, upload_id)
+
+  for at, content in contents {
+    invariant differ_only_in_upload(chunks, old chunks, upload_id)
+    invariant if lacks_upload(old chunks, upload_id) {
+      holds_all(chunks, viewer, upload_id, kind, contents[..at])
+        and every key: (Text, Text, Int, Int) {
+          key.0 != upload_id or key.2 < at or chunks.row(key) is none
+        }
+    }
+
+    put(edit chunks, viewer, Part { upload_id, kind, at }, content)
+  }
+}
+
+fn put(edit chunks: Chunks, viewer: Viewer, part: Part, content: [u8]) {
   claim if holds(old chunks, viewer, part, []) { holds(chunks, viewer, part, content) }
   claim differ_only_in_part(chunks, old chunks, part)
 
@@ -87,13 +130,7 @@ pub fn get(chunks: Chunks, viewer: Viewer, part: Part) -> List<u8> {
 }
 
 pub fn remove_all(edit chunks: Chunks, upload_id: Str) {
-  claim every key: (Text, Text, Int, Int) {
-    if key.0 == upload_id {
-      chunks.row(key) is none
-    } else {
-      identical(chunks.row(key), (old chunks).row(key))
-    }
-  }
+  claim lacks_upload(chunks, upload_id) and differ_only_in_upload(chunks, old chunks, upload_id)
 
   _ = chunks.remove_range(:under(upload_id))
 }

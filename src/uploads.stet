@@ -124,6 +124,34 @@ fn save(
   files: LotFiles,
   contents: [[u8]],
 ) -> Response {
+  // Unless nothing changed, the lot is queued with these files, and has a job.
+  claim if succeeds and not identical(state, old state) {
+    viewer.stored_lot(state, name) is some(saved)
+      and saved.files == files
+      and saved.status is :queued
+      and any worker.enqueue(_, ticket) returned _ {
+        ticket == Ticket { team: viewer.team(), lot: name, upload_id: saved.upload_id }
+      }
+      and if bulk.lacks_upload((old state).chunks, saved.upload_id) {
+        bulk.holds_all(state.chunks, viewer, saved.upload_id, :source, contents)
+      }
+  }
+
+  // The harm: a script is told that its upload is in, and the lot has other files.
+  claim if succeeds {
+    viewer.stored_lot(state, name) is some(saved)
+      and (saved.files == files or saved.files.is_same_as(files))
+  }
+
+  // The harm: an upload overwrites another lot, or one that's queued or reconciled.
+  claim every other: (Text, Text) {
+    other == viewer.key(name) or identical(state.lots.row(other), (old state).lots.row(other))
+  }
+
+  claim if viewer.stored_lot(old state, name)?.status is some(:queued | :reconciled(_)) {
+    identical(state, old state)
+  }
+
   key = viewer.key(name)
   if state.lots.has(key) {
     existing = viewer.open(state.lots.get(key))
@@ -147,10 +175,7 @@ fn save(
   }
 
   state.lots.put(key, Private(viewer.team(), new))
-  for at, content in contents {
-    bulk.put(edit state.chunks, viewer, new.part(:source, at), content)
-  }
-
+  bulk.put_all(edit state.chunks, viewer, new.upload_id, :source, contents)
   worker.enqueue(edit tx, Ticket { team: viewer.team(), lot: name, upload_id: new.upload_id })
   http.json_of(202, summaries.detail(name, new))
 }

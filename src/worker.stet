@@ -13,7 +13,7 @@ import server/store
 import ./access
 import ./bulk
 import ./decision { Outcome, decide }
-import ./lot { FileKind, Lot }
+import ./lot { FileKind, Lot, LotFile }
 import ./lot_files { Source, Sources }
 import ./state { database, State }
 
@@ -44,19 +44,67 @@ pub fn add_workers(edit router: http.Router<Text>) {
 pub fn enqueue(edit tx: Tx, ticket: Ticket) { Reconciliations {}.add(edit tx, ticket.team, ticket) }
 
 fn work(job: jobs.Job<Ticket>) {
+  // What's saved is what was decided from the files that were loaded for this job.
+  claim before decide(given) {
+    any load(_, for_job) returned some(loaded) {
+      for_job.value == job.value and given == loaded.value
+    }
+  }
+
+  claim before settle(_, for_job, saved) {
+    for_job.value == job.value and any decide returned decided { saved == decided }
+  }
+
+  // The job is done only if its lot needs nothing more. Otherwise it fails, and is tried again.
+  claim if succeeds { load returned none or saved_state.Database.change returned _ }
+
   sources = store.read_state(database.state(), state => load(state, job)) else return
   outcome = cores.compute(() => Frozen.of(decide(sources))) else fail error.new(503, "canceled")
   database.change(rules.no_caller(), (state, _) => settle(edit state, job, outcome))
 }
 
+// The lot that the job was added for, if it's still there and still queued.
+spec fn awaited_lot(state: State, job: jobs.Job<Ticket>) -> Lot? {
+  found = try access.admit_job(job).stored_lot(state, job.value.lot)
+  if found.upload_id == job.value.upload_id and found.status is :queued { found } else { none }
+}
+
 // A job may run twice, or after its lot was deleted or replaced. This then returns none.
 fn queued_lot(state: State, job: jobs.Job<Ticket>) -> Lot? {
+  claim result == awaited_lot(state, job)
+
   viewer = access.admit_job(job)
   found = try viewer.read(try state.lots.get(viewer.key(job.value.lot)))
   if found.upload_id == job.value.upload_id and found.status is :queued { found } else { none }
 }
 
+spec fn has_sources(state: State, job: jobs.Job<Ticket>, queued: Lot, contents: [[u8]]) -> Bool {
+  contents.size == queued.files.all.size
+    and bulk.holds_all(state.chunks, access.admit_job(job), queued.upload_id, :source, contents)
+}
+
+// The files of one kind, in order. `contents[i]` is what was uploaded as `files[i]`.
+spec fn sources_of(files: [LotFile], contents: [[u8]], kind: FileKind) -> [Source] {
+  last = files.last() else return []
+  earlier = sources_of(files[..files.size - 1], contents, kind)
+  content = contents.get(files.size - 1) else return earlier
+  if last.kind == kind { earlier + [Source { name: last.name, content }] } else { earlier }
+}
+
 fn load(state: State, job: jobs.Job<Ticket>) -> Frozen<Sources>? {
+  claim if succeeds { (result is none) == (awaited_lot(state, job) is none) }
+
+  // The job is given every file that was stored for its lot, each as the kind that it was sent as.
+  claim every contents: List<List<u8>> {
+    if awaited_lot(state, job) is some(queued) and has_sources(state, job, queued, contents) {
+      succeeds
+        and result is some(sources)
+        and sources.maps == sources_of(queued.files.all, contents, :map)
+        and sources_of(queued.files.all, contents, :traveler).first() == sources.traveler
+        and sources_of(queued.files.all, contents, :final_test).first() == sources.final_test
+    }
+  }
+
   queued = try queued_lot(state, job)
   Frozen.of(Sources {
     maps: load_each(state, job, queued, :map),
@@ -66,8 +114,20 @@ fn load(state: State, job: jobs.Job<Ticket>) -> Frozen<Sources>? {
 }
 
 fn load_each(state: State, job: jobs.Job<Ticket>, queued: Lot, kind: FileKind) -> List<Source> {
+  claim every contents: List<List<u8>> {
+    if has_sources(state, job, queued, contents) {
+      succeeds and result == sources_of(queued.files.all, contents, kind)
+    }
+  }
+
   var sources = List<Source>()
   for at, file in queued.files.all {
+    invariant every contents: List<List<u8>> {
+      if has_sources(state, job, queued, contents) {
+        sources == sources_of(queued.files.all[..at], contents, kind)
+      }
+    }
+
     if file.kind != kind { continue }
     content = bulk.get(state.chunks, access.admit_job(job), queued.part(:source, at))
     sources.push(Source { name: file.name, content })
@@ -77,12 +137,29 @@ fn load_each(state: State, job: jobs.Job<Ticket>, queued: Lot, kind: FileKind) -
 }
 
 fn settle(edit state: State, job: jobs.Job<Ticket>, outcome: Outcome) {
+  spec reader = access.admit_job(job)
+
+  // The outcome is stored whole, and only for the upload that it was worked out for.
+  claim if awaited_lot(old state, job) is some(awaited) {
+    reader.stored_lot(state, job.value.lot) == Lot { ..awaited, status: outcome.status }
+      and bulk.holds_all(state.chunks, reader, awaited.upload_id, :wafer, outcome.encoded_wafers)
+  } else {
+    identical(state, old state)
+  }
+
+  // The harm: a job changes another lot.
+  claim every key: (Text, Text) {
+    key == (job.value.team, job.value.lot)
+      or identical(state.lots.row(key), (old state).lots.row(key))
+  }
+
+  claim bulk.differ_only_in_upload(state.chunks, (old state).chunks, job.value.upload_id)
+
   queued = queued_lot(state, job) else return
   viewer = access.admit_job(job)
   bulk.remove_all(edit state.chunks, queued.upload_id)
-  for at, encoded in outcome.encoded_wafers {
-    bulk.put(edit state.chunks, viewer, queued.part(:wafer, at), encoded)
-  }
+  wafers = outcome.encoded_wafers.map(encoded => encoded[..])
+  bulk.put_all(edit state.chunks, viewer, queued.upload_id, :wafer, wafers)
 
   settled = Lot { ..queued, status: outcome.status }
   state.lots.put(viewer.key(job.value.lot), Private(viewer.team(), settled))

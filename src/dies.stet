@@ -7,11 +7,11 @@ import server/http { Request, SignedIn }
 import server/sheets
 import server/slots
 import server/verbs { Verbs }
-import ./access
+import ./access { Viewer }
 import ./bulk
 import ./lot { Lot, Report, WaferSummary }
-import ./reconcile { AttributedWafer, Fate }
-import ./state { database }
+import ./reconcile { AttributedWafer, Die, Fate }
+import ./state { database, State }
 
 // The largest lot has some three million dies, which may all be on one wafer.
 pub fn add_routes(edit router: http.Router<Text>) {
@@ -37,15 +37,29 @@ fn read_wafer(
   at: Size,
 ) -> Frozen<AttributedWafer> {
   content = database.read(request, state => {
-    viewer = access.admit(state, caller, team, :read_lots)
-    if viewer.open(state.lots.get(viewer.key(name))).upload_id != upload_id {
-      fail error.conflict("The lot was replaced.", code: "replaced")
-    }
-
-    Frozen.of(bulk.get(state.chunks, viewer, bulk.Part { upload_id, kind: :wafer, at }))
+    Frozen.of(
+      encoded_wafer(state, access.admit(state, caller, team, :read_lots), name, upload_id, at)
+    )
   })
 
   request.compute(() => Frozen.of(bulk.decode_wafer(content)))
+}
+
+fn encoded_wafer(state: State, viewer: Viewer, name: Str, upload_id: Str, at: Size) -> List<u8> {
+  claim if succeeds { viewer.stored_lot(state, name)?.upload_id == upload_id }
+  claim every wafers: List<List<u8>> {
+    if viewer.stored_lot(state, name)?.upload_id == upload_id
+        and bulk.holds_all(state.chunks, viewer, upload_id, :wafer, wafers)
+        and at < wafers.size {
+      succeeds and result == wafers[at]
+    }
+  }
+
+  if viewer.open(state.lots.get(viewer.key(name))).upload_id != upload_id {
+    fail error.conflict("The lot was replaced.", code: "replaced")
+  }
+
+  bulk.get(state.chunks, viewer, bulk.Part { upload_id, kind: :wafer, at })
 }
 
 type PageSize = Int where 1 <= it <= 10_000
@@ -67,7 +81,28 @@ fn show_wafer(
   page_of(wafers[at], read_wafer(caller, request, team, name, found.upload_id, at), wanted)
 }
 
+spec fn shows(view: DieView, die: Die, fate: Fate) -> Bool {
+  view.x == die.x
+    and view.y == die.y
+    and view.bin == die.bin
+    and view.fate == fate
+    and view.basis == if fate is :scrapped | :inked { "traced" } else { "allocated" }
+}
+
 fn page_of(summary: WaferSummary, attributed: AttributedWafer, wanted: Wanted) -> WaferView {
+  spec left = max(attributed.fates.size - wanted.from, 0)
+  claim result.summary.value == summary
+  claim result.dies.size == min(wanted.limit, left) and every i in 0..result.dies.size {
+    shows(result.dies[i], attributed.wafer.dies[wanted.from + i], attributed.fates[wanted.from + i])
+  }
+
+  // The harm: someone who follows `next` misses a die, or sees one twice.
+  claim if result.next is some(next) {
+    next == wanted.from + result.dies.size and result.dies.size < left
+  } else {
+    result.dies.size == left
+  }
+
   size = attributed.fates.size
   end = min(wanted.from + wanted.limit, size)
   var dies = List<DieView>()

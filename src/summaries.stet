@@ -29,7 +29,21 @@ pub data FileView { number: Int, kind: FileKind, name: Text, bytes: Int, sha256:
 pub data Detail { summary: format.Flat<Summary>, wafers: List<WaferSummary>, files: List<FileView> }
 pub Detail is Json
 
+// The summary has the stored result, and nothing that belongs to another status.
+spec fn shows(summary: Summary, name: Str, stored: Lot) -> Bool {
+  summary.lot == name
+    and match (stored.status, summary.status, summary.counts, summary.flag, summary.problem) {
+      (:queued, :queued, none, none, none) => true
+      (:reconciled(report), :reconciled, some(counts), none, none) => counts == report.counts
+      (:flagged(stored_flag), :flagged, none, some(flag), none) => flag == stored_flag
+      (:rejected(rejection), :rejected, none, none, some(problem)) => problem == rejection.reason
+      else => false
+    }
+}
+
 fn summarize(name: Str, stored: Lot) -> Summary {
+  claim shows(result, name, stored)
+
   queued = Summary { lot: name, uploaded_at: stored.uploaded_at, uploaded_by: stored.uploaded_by }
   match stored.status {
     :queued => queued
@@ -40,6 +54,13 @@ fn summarize(name: Str, stored: Lot) -> Summary {
 }
 
 pub fn detail(name: Str, stored: Lot) -> Detail {
+  claim shows(result.summary.value, name, stored)
+  claim if stored.status is :reconciled(report) {
+    result.wafers == report.wafers
+  } else {
+    result.wafers.is_empty()
+  }
+
   var files = List<FileView>()
   for at, each in stored.files.all {
     files.push(FileView {

@@ -1,4 +1,4 @@
-import server/scenarios { kill, start }
+import server/scenarios { TestClient, becomes_true, close, kill, start, wait, write }
 import ./helpers { maps, new_team, put_form, put_lot, traveler, with_server }
 
 with scenarios
@@ -91,5 +91,43 @@ test "a flagged lot has no attribution" {
     _ = team.settled("A1")
     expect team.lead.get(team.lot("A1/dies.csv")).status() == 409
     expect team.lead.get(team.lot("A1/wafers/W1")).status() == 409
+  })
+}
+
+// Asks for a download on a connection of its own, and then doesn't read it.
+fn stall_download(connection: Str, client: TestClient, path: Str) {
+  headers = client.headers.map(((name, value)) => "{name}: {value}\r\n").join("")
+  _ = write(connection, "GET {path} HTTP/1.1\r\nhost: 127.0.0.1\r\n{headers}\r\n", 0s)
+  wait(1s)
+}
+
+test "someone with eight downloads under way gets 429, until one ends" {
+  set_time_limit(2m)
+  with_server(() => {
+    team = new_team("ann")
+    (bo, _) = team.add("bo", "engineer")
+    _ = put_lot(team.lead, team.lot("small"))
+
+    // Each row has the step's name, so this download is more than a connection can hold.
+    _ = put_form(team.lead, team.lot("large"), [
+      ("map", "wafer,x,y,bin\n" + List.filled_by(2_000, x => "W1,{x},0,1\n").join("")),
+      ("traveler", "step,scrapped,broken\n{"e".repeat(200)},W1,\n"),
+      ("final_test", "good,failed\n0,0\n"),
+    ])
+    _ = team.settled("small")
+    _ = team.settled("large")
+
+    small = team.lot("small/dies.csv")
+    for n in 0..8 {
+      expect team.lead.get(small).status() == 200
+      stall_download("stalled {n}", team.lead, team.lot("large/dies.csv"))
+    }
+
+    refused = team.lead.get(small)
+    expect refused.status() == 429 and refused.text_at("error") == "too_many"
+    expect bo.get(small).status() == 200
+
+    close("stalled 0")
+    expect becomes_true(2s, () => team.lead.get(small).status() == 200)
   })
 }

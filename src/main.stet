@@ -4,6 +4,7 @@
 import cores
 import settings
 import system
+import server/attachments
 import server/auth
 import server/config
 import server/http
@@ -47,7 +48,7 @@ fn sign_in(request: http.SignInRequest) -> auth.SignIn<Text> {
 fn main() { serve(runs_jobs: true) }
 
 // HOSTS lists the names that the server answers to, and DATA is the folder for its data.
-pub fn serve(runs_jobs: Bool) {
+pub fn serve(runs_jobs: Bool, file_limits: attachments.Options = uploads.file_limits) {
   system.private_file_modes()  // so that this machine's other users can't read what it saves
   host = settings.host("HOST") else "127.0.0.1"
   port = settings.port("PORT") else 8080
@@ -56,7 +57,7 @@ pub fn serve(runs_jobs: Bool) {
   // Check the settings first, since opening the data may upgrade it, and that can't be undone.
   http_config.validate(host)
   with saved_state.Store =
-      saved_state_disk.open(database, saved_state.Options { files: uploads.file_limits }) {
+      saved_state_disk.open(database, saved_state.Options { files: file_limits }) {
     cores.each(config.core_count(port), _ => {
       http.serve(host, port, http_config, sign_in, http.coded_errors, router => {
         add_routes(edit router)

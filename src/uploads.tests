@@ -94,3 +94,33 @@ test "a team that has 20,000 lots can't add another" {
   require_room(19_999)
   expect require_room(20_000) fails error.Error { status: 409, .. }
 }
+
+test "a team's fifth upload waits for one of four, and gets 429 after ten minutes" {
+  set_time_limit(2m)
+  with_server(() => {
+    (team, other) = (new_team("ann"), new_team("bo"))
+    patient = team.lead.with_timeout(20m)
+    (slow, _) = tasks.all(
+      () => tasks.map_index(
+        4,
+        n => put_lot(patient.with_slow_body(12m), team.lot("A{n}")).status(),
+      ),
+      () => {
+        wait(1s)
+        began = Clock.monotonic()
+        expect put_lot(other.lead, other.lot("B1")).status() == 202
+        expect Clock.monotonic() - began < 1s
+
+        refused = put_lot(patient, team.lot("A4"))
+        expect refused.status() == 429 and refused.text_at("error") == "too_many"
+        expect 10m <= Clock.monotonic() - began < 10m + 5s
+        expect team.lead.get(team.lot("A4")).status() == 404
+
+        // This one gets its turn, since the four end within ten minutes.
+        expect put_lot(patient, team.lot("A4")).status() == 202
+      },
+    )
+
+    expect slow == [202, 202, 202, 202]
+  })
+}

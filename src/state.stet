@@ -44,7 +44,7 @@ pub State is saved_state.Stored {
   // saved.
   fn rules(before: State, after: State, edit tx: Tx) {
     // A new table won't compile until it's listed here.
-    State { teams, seats, lots, chunks: _ } = after
+    State { teams, seats, lots, chunks } = after
 
     // A row's owner decides who can read it.
     teams_own_themselves =
@@ -72,7 +72,7 @@ pub State is saved_state.Stored {
         (_, none) => true
         (none, some(new)) => new.status is :queued
         (some(was), some(new)) => match was.status {
-          :queued => new.files == was.files
+          :queued => new.files == was.files and new.upload_id == was.upload_id
           :reconciled(_) => new == was
           :flagged(_) | :rejected(_) => new.status is :queued
         }
@@ -83,5 +83,20 @@ pub State is saved_state.Stored {
       "a result is for the lot's own files, and a reconciled lot never changes",
       results_stand,
     )
+
+    dies_stand = chunks.all_changes(before.chunks, ((upload_id, _, _, _), old_row, new_row) => {
+      owner = new_row?.owner else old_row?.owner else ""
+      is_added_settled_or_deleted(before, after, owner, upload_id)
+    })
+
+    tx.guard_rule("a lot's dies change only as it's added, settled or deleted", dies_stand)
   }
+}
+
+// Whether the change edits the row of the team's lot that has this upload.
+fn is_added_settled_or_deleted(before: State, after: State, team: Str, upload_id: Str) -> Bool {
+  reader = private_rows.read_as(team)
+  not after.lots.all_changes(before.lots, (_, old_row, new_row) => {
+    (new_row else old_row)?.read(reader)?.upload_id != upload_id
+  })
 }

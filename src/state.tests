@@ -1,6 +1,7 @@
 // These tests break each rule in `State.rules` on purpose. The routes never do, so nothing else
 // would notice if a rule were weakened or removed.
 import server/attachments
+import ./bulk { Chunk }
 import ./lot { FileKind, LotFile, LotFiles, Report, Status }
 import ./lot_files { Rejection }
 import ./reconcile { Counts }
@@ -75,7 +76,33 @@ test "a result is for the lot's own files, and a reconciled lot never changes" {
   expect may_become(new_lot("a", rejected), new_lot("b"))
   expect not may_become(none, new_lot("a", reconciled))
   expect not may_become(new_lot("a"), new_lot("b", reconciled))
+  expect not may_become(new_lot("a"), Lot { ..new_lot("a"), upload_id: "b" })
   expect not may_become(new_lot("a", rejected), new_lot("a", reconciled))
   expect not may_become(new_lot("a", reconciled), new_lot("a", rejected))
   expect not may_become(new_lot("a", reconciled), new_lot("b"))
+}
+
+fn put_chunk(edit state: State, team: Str, upload_id: Str, content: Str) {
+  state.chunks.put((upload_id, "wafer", 0, 0), Private(team, Chunk { content: copy content.bytes }))
+}
+
+test "a lot's dies change only as it's added, settled or deleted" {
+  reconciled = Status.reconciled(Report { counts: Counts {}, wafers: [] })
+  var before = red_team()
+  before.lots.put(("red", "A1"), Private("red", new_lot("a", reconciled)))
+  put_chunk(edit before, "red", "a", "dies")
+
+  expect not is_allowed(before, "ann", state => put_chunk(edit state, "red", "a", "other dies"))
+  expect not is_allowed(before, "ann", state => bulk.remove_all(edit state.chunks, "a"))
+  expect is_allowed(before, "ann", state => {
+    bulk.remove_all(edit state.chunks, "a")
+    state.lots.remove(("red", "A1"))
+  })
+
+  // A new lot brings its own chunks, and can't touch another lot's or give its own to another team.
+  (team, upload_id) = each(("red", "b"), ("red", "a"), ("blue", "b"))
+  expect (team == "red" and upload_id == "b") == is_allowed(before, "ann", state => {
+    state.lots.put(("red", "A2"), Private("red", new_lot("b")))
+    put_chunk(edit state, team, upload_id, "a file")
+  })
 }

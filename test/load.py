@@ -1,5 +1,5 @@
 #!/usr/bin/env python3
-"""Tries the built server on the largest upload, and on a burst that's cut short by a kill."""
+"""Tries the built server on the largest uploads, and on a burst that's cut short by a kill."""
 import json
 import os
 import subprocess
@@ -38,17 +38,29 @@ class Team:
         content_type = "multipart/form-data; boundary=cut"
         assert send(self.token, "PUT", f"{self.lots}/{lot}", form, content_type).status == 202
 
-    def counts(self, lot):
+    def settled(self, lot):
         deadline = time.monotonic() + 120
         while (summary := json.load(self.open(f"/{lot}")))["status"] == "queued":
             assert time.monotonic() < deadline, f"{lot} is still queued"
             time.sleep(0.02)
+        return summary
+
+    def counts(self, lot):
+        summary = self.settled(lot)
         assert summary["status"] == "reconciled", summary
         return summary["counts"]
 
     def backlog(self):
         lots = json.load(self.open("?limit=500"))["lots"]
         return sum(lot["status"] == "queued" for lot in lots)
+
+
+def make_form(files):
+    form = "".join(
+        f'--cut\r\nContent-Disposition: form-data; name="{name}"; filename="a.csv"\r\n\r\n{text}\r\n'
+        for name, text in files
+    )
+    return (form + "--cut--\r\n").encode()
 
 
 def make_lot(wafers, side):
@@ -64,12 +76,8 @@ def make_lot(wafers, side):
     files = [("map", "wafer,x,y,bin\n" + rows.replace("@", str(n + 1))) for n in range(wafers)]
     files.append(("traveler", f"step,scrapped,broken\netch,,{2 if broken else ''}\n"))
     files.append(("final_test", f"good,failed\n{good},43\n"))
-    form = "".join(
-        f'--cut\r\nContent-Disposition: form-data; name="{name}"; filename="a.csv"\r\n\r\n{text}\r\n'
-        for name, text in files
-    )
     counts = dict(started=started, good=good, scrapped=scrapped, inked=inked, failed=43)
-    return (form + "--cut--\r\n").encode(), {**counts, "unexplained": 7}
+    return make_form(files), {**counts, "unexplained": 7}
 
 
 def try_largest(team, lot, wafers, side):
@@ -84,12 +92,34 @@ def try_largest(team, lot, wafers, side):
     assert {fate: sheet.count(f",{fate},".encode()) for fate in counts} == counts
 
 
+def try_lopsided(team):
+    """A job that runs out of time is tried for ever, so no upload may be too much for one."""
+    room = MAX_BODY - 1000
+    for lot, more_map, more_traveler, status in [
+        ("most-steps", "", "a,,\n" * (room // 4), "reconciled"),
+        ("most-listings", "", "a," + "1 " * (room // 2) + ",\n", "reconciled"),
+        ("most-repeats", "1,0,0,1\n" * (room // 8), "", "rejected"),
+        ("most-cells", "," * room, "", "rejected"),
+        ("longest-name", "", "a," + "x" * room + ",\n", "rejected"),
+    ]:
+        files = [
+            ("map", "wafer,x,y,bin\n1,0,0,1\n" + more_map),
+            ("traveler", "step,scrapped,broken\netch,,\n" + more_traveler),
+            ("final_test", "good,failed\n0,0\n"),
+        ]
+        team.upload(lot, make_form(files))
+        summary = team.settled(lot)
+        assert summary["status"] == status, (lot, summary["status"])
+        assert len(summary.get("problem", "")) < 1000, f"{lot}'s problem would be kept in memory"
+
+
 def main():
     server = start()
     try:
         busy, urgent = Team("ann"), Team("bo")
         try_largest(busy, "one-wafer", wafers=1, side=1620)
         try_largest(busy, "most-wafers", wafers=200, side=118)
+        try_lopsided(busy)
 
         # With few files and many dies, a lot takes much longer to reconcile than to upload.
         form, counts = make_lot(wafers=3, side=150)

@@ -6,6 +6,7 @@ import server/http { SignedIn }
 import server/jobs
 import server/members { Members }
 import server/private_rows { Private, Reader }
+import server/saved_state { Tx }
 import ./lot { Lot }
 import ./state { Role, State }
 import ./worker { Ticket }
@@ -25,7 +26,6 @@ pub const keys_too = http.Options { caller_kinds: ["_", "team_key"] }
 // Shows that the caller may do what they asked to in one team.
 pub check Viewer { reader: Reader }
 
-// A stranger gets 404, as if the team didn't exist.
 pub fn admit(state: State, caller: SignedIn<Text>, team: Str, action: Action) -> Viewer {
   claim if succeeds {
     result.reader.owner == team
@@ -33,9 +33,33 @@ pub fn admit(state: State, caller: SignedIn<Text>, team: Str, action: Action) ->
       and may(role, action)
   }
 
-  role = error.found(state.seats.get((team, caller.id)))
-  if not may(role, action) { fail error.forbidden(code: "not_allowed") }
+  require_seat(state, caller.id, team, action)
   Viewer { reader: private_rows.read_as(team) }
+}
+
+// Like `admit`, for a change to who is in the team. Its rules go by the change's own user.
+pub fn admit_change(state: State, tx: Tx, team: Str, action: Action) -> Viewer {
+  claim if succeeds {
+    result.reader.owner == team
+      and state.seats.row((team, tx.user_id)) is some(role)
+      and may(role, action)
+  }
+
+  require_seat(state, tx.user_id, team, action)
+  Viewer { reader: private_rows.read_as(team) }
+}
+
+// A stranger gets 404, as if the team didn't exist.
+fn require_seat(state: State, user_id: Str, team: Str, action: Action) {
+  // This doesn't use `may`, so that a slip there can't let an engineer manage, or lock anyone out.
+  claim succeeds == match state.seats.row((team, user_id)) {
+    some(:lead) => true
+    some(:engineer) => action is not :manage_team
+    none => false
+  }
+
+  role = error.found(state.seats.get((team, user_id)))
+  if not may(role, action) { fail error.forbidden(code: "not_allowed") }
 }
 
 // Lets in the team's people and its keys, for the routes under `keys_too`.
@@ -59,8 +83,8 @@ pub fn admit_uploader(
 }
 
 // Anyone may leave a team, but only a lead may remove someone else.
-pub fn admit_removal(state: State, caller: SignedIn<Text>, team: Str, member_id: Str) -> Viewer {
-  admit(state, caller, team, if member_id == caller.id { :see_team } else { :manage_team })
+pub fn admit_removal(state: State, tx: Tx, team: Str, member_id: Str) -> Viewer {
+  admit_change(state, tx, team, if member_id == tx.user_id { :see_team } else { :manage_team })
 }
 
 pub fn Viewer.team(self) -> Str { @reader.owner }

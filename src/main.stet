@@ -26,6 +26,7 @@ import ./worker
 // reconciles them, or by the rules that check a change.
 claim never uses private_rows.read_as except [
   access.admit,
+  access.admit_change,
   access.admit_uploader,
   access.admit_job,
   state.State.rules,

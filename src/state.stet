@@ -49,7 +49,9 @@ pub State is saved_state.Stored {
     // A row's owner decides who can read it.
     teams_own_themselves =
       teams.all_changes(before.teams, (id, _, row) => row is some(team) and team.owner == id)
-    tx.guard_rule("a team's row belongs to that team, and is kept", teams_own_themselves)
+    kept_teams_own_themselves =
+      tx.keeps_rule("a team's row belongs to that team, and is kept", teams_own_themselves)
+    proved require kept_teams_own_themselves
 
     seated_by_lead = seats.all_changes(before.seats, ((team, member), _, role) => {
       is_founding = member == tx.user_id and not before.teams.has(team)
@@ -57,14 +59,18 @@ pub State is saved_state.Stored {
       is_founding or is_leaving or before.seats.get((team, tx.user_id)) is some(:lead)
     })
 
-    tx.guard_rule("only a lead decides who is in a team", seated_by_lead)
+    kept_seated_by_lead = tx.keeps_rule("only a lead decides who is in a team", seated_by_lead)
+    proved require kept_seated_by_lead
 
     keeps_lead = seats.all_changes(before.seats, ((team, _), _, _) => after.has_lead(team))
-    tx.guard_rule("a team always has a lead", keeps_lead)
+    kept_keeps_lead = tx.keeps_rule("a team always has a lead", keeps_lead)
+    proved require kept_keeps_lead
 
     lots_stay_in_team =
       lots.all_changes(before.lots, ((team, _), _, row) => (row?.owner else team) == team)
-    tx.guard_rule("a lot belongs to the team that it's filed under", lots_stay_in_team)
+    kept_lots_stay_in_team =
+      tx.keeps_rule("a lot belongs to the team that it's filed under", lots_stay_in_team)
+    proved require kept_lots_stay_in_team
 
     results_stand = lots.all_changes(before.lots, ((team, _), old_row, new_row) => {
       reader = private_rows.read_as(team)
@@ -79,10 +85,11 @@ pub State is saved_state.Stored {
       }
     })
 
-    tx.guard_rule(
+    kept_results_stand = tx.keeps_rule(
       "a result is for the lot's own files, and a reconciled lot never changes",
       results_stand,
     )
+    proved require kept_results_stand
 
     dies_stand = chunks.all_changes(before.chunks, ((upload_id, _, _, _), old_row, new_row) => {
       owner = new_row?.owner else old_row?.owner else ""

@@ -69,7 +69,7 @@ fn list_members(caller: SignedIn<Text>, request: Request, team: Str) -> MemberLi
 // Adds someone to the team, or changes their role.
 fn set_member(caller: SignedIn<Text>, request: Request, team: Str, new: NewMember) -> Response {
   database.write(request, caller, (state, tx) => {
-    viewer = access.admit(state, caller, team, :manage_team)
+    viewer = access.admit_change(state, tx, team, :manage_team)
     account = tx.members.by_name(new.name)
       else fail error.new(422, "Nobody has joined under that name.", code: "unknown_name")
     state.seats.put((viewer.team(), account.id), new.role)
@@ -80,7 +80,7 @@ fn set_member(caller: SignedIn<Text>, request: Request, team: Str, new: NewMembe
 
 fn remove_member(caller: SignedIn<Text>, request: Request, team: Str, id: Str) -> Response {
   database.write(request, caller, (state, tx) => {
-    viewer = access.admit_removal(state, caller, team, id)
+    viewer = access.admit_removal(state, tx, team, id)
     _ = error.found(state.seats.get((viewer.team(), id)))
     state.seats.remove((viewer.team(), id))
     require_a_lead(state, viewer)

@@ -16,6 +16,7 @@ import ./access
 import ./accounts
 import ./dies
 import ./keys
+import ./privacy
 import ./state { database }
 import ./summaries
 import ./teams

@@ -2,11 +2,12 @@
 import format
 import json { Json }
 import server/http { Request, SignedIn }
+import server/members { Members }
 import server/verbs { Verbs }
 import ./access
 import ./lot { FileKind, Lot, WaferSummary }
 import ./reconcile { Counts, Flag }
-import ./state { database }
+import ./state { database, State }
 
 pub fn add_routes(edit router: http.Router<Text>) {
   router.read("GET /teams/:team/lots", list)
@@ -78,8 +79,18 @@ pub fn detail(name: Str, stored: Lot) -> Detail {
 }
 
 fn show(caller: SignedIn<Text>, team: Str, name: Str) -> Detail {
-  state = database.state()
-  viewer = access.admit_uploader(state, database.members(), caller, team)
+  look_up(database.state(), database.members(), caller, team, name)
+}
+
+// privacy.stet proves that this shows an outsider nothing, so keep all of `show`'s logic here.
+pub fn look_up(
+  state: State,
+  accounts: Members,
+  caller: SignedIn<Text>,
+  team: Str,
+  name: Str,
+) -> Detail {
+  viewer = access.admit_uploader(state, accounts, caller, team)
   detail(name, viewer.open(state.lots.get(viewer.key(name))))
 }
 

@@ -63,6 +63,7 @@ test "whatever fails, a lot that was accepted is reconciled" {
 
     expect team.settled("A1").json_at("counts") == usual_counts
     expect team.lead.get(team.lot("A1/files/1")).body == maps
+    expect team.lead.get(team.lot("A1/dies.csv")).body.lines().size == 13
   })
 }
 

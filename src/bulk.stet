@@ -80,7 +80,6 @@ pub fn put_all(edit chunks: Chunks, viewer: Viewer, upload_id: Str, kind: Kind, 
   claim differ_only_in_upload(chunks, old chunks, upload_id)
 
   for at, content in contents {
-    invariant differ_only_in_upload(chunks, old chunks, upload_id)
     invariant if lacks_upload(old chunks, upload_id) {
       holds_all(chunks, viewer, upload_id, kind, contents[..at])
         and every key: (Text, Text, Int, Int) {
@@ -101,8 +100,6 @@ fn put(edit chunks: Chunks, viewer: Viewer, part: Part, content: [u8]) {
       has_chunks(chunks, viewer, part, content, n)
     }
 
-    invariant differ_only_in_part(chunks, old chunks, part)
-
     chunk = Chunk { content: content[n * chunk_size..].first_items(chunk_size) }
     chunks.insert(part.key(n), Private(viewer.team(), chunk))
   }
@@ -115,7 +112,6 @@ pub fn get(chunks: Chunks, viewer: Viewer, part: Part) -> List<u8> {
 
   var content = List<u8>(), n = 0
   while chunks.get(part.key(n)) is some(row) {
-    invariant n >= 0
     invariant every stored: List<u8> {
       if holds(chunks, viewer, part, stored) {
         content == stored[..min(n * chunk_size, stored.size)]

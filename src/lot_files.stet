@@ -75,6 +75,7 @@ fn read_final_test(source: Source) -> FinalTest {
     fail Rejection { reason: "{source.name}: it has more than one row" }
   }
 
+  // `rows_in` makes the same two calls, and so ends with this one row.
   prove if rows_in<TestRow>(source) returns _ {
     rows_in<TestRow>.given(source).after(0).rows.is_empty()
   }
@@ -87,9 +88,8 @@ fn read_final_test(source: Source) -> FinalTest {
   FinalTest { good: row.good, failed: row.failed }
 }
 
-// All of a file's rows at once, which is what the claims mean by its rows. Only they call this,
-// since it could take gigabytes. The code reads a row at a time, and is proved to keep in step with
-// it.
+// What the claims mean by a file's rows. Only they call this, since the list could take gigabytes.
+// The code reads a row at a time, and is proved to keep in step with it.
 fn rows_in<Row: csv.Csv + Owned>(source: Source) -> List<Row> {
   var reader = open(source), rows = List<Row>()
   while next_row<Row>(source, edit reader) is some(row) { rows.push(row) }

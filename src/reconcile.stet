@@ -33,11 +33,11 @@ pub data Flag { reason: FlagReason, allowed: Size, final_test: FinalTest }
 pub type Verdict = reconciled(List<AttributedWafer>) | flagged(Flag)
 
 // How many parts the maps and the traveler allow final test to have seen.
-pub spec fn parts_allowed(wafers: [Wafer]) -> Int {
+spec fn parts_allowed(wafers: [Wafer]) -> Int {
   wafers.sum(wafer => if wafer.scrap is none { wafer.dies.count(die => not die.is_bad) } else { 0 })
 }
 
-pub spec fn total(wafers: [AttributedWafer], wanted: Fate) -> Int {
+spec fn total(wafers: [AttributedWafer], wanted: Fate) -> Int {
   wafers.sum(wafer => wafer.fates.count(fate => fate == wanted))
 }
 

@@ -105,12 +105,7 @@ fn mark_lost(
   proved require is_index_of(positions, wafers)
   claim if succeeds { has_marked(wafers, old wafers, names, Scrap { step, cause }) }
 
-  spec var done = 0
   for name in cell.words() {
-    invariant 0 <= done <= names.size and _rest.remaining() == names[done..]
-    invariant has_marked(wafers, old wafers, names[..done], Scrap { step, cause })
-
-    spec done += 1
     at = positions.get(name) else fail Rejection {
       reason: "{traveler.name}: wafer {name.first_bytes(64)} is {cause.name} at {step}, but has no map",
     }

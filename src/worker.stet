@@ -55,7 +55,7 @@ fn work(job: jobs.Job<Ticket>) {
     for_job.value == job.value and any decide returned decided { saved == decided }
   }
 
-  // The job is done only if its lot needs nothing more. Otherwise it fails, and is tried again.
+  // Unless its lot is no longer waiting, a job whose change isn't saved fails, and is tried again.
   claim if succeeds { load returned none or saved_state.Database.change returned _ }
 
   sources = store.read_state(database.state(), state => load(state, job)) else return
@@ -122,12 +122,6 @@ fn load_each(state: State, job: jobs.Job<Ticket>, queued: Lot, kind: FileKind) -
 
   var sources = List<Source>()
   for at, file in queued.files.all {
-    invariant every contents: List<List<u8>> {
-      if has_sources(state, job, queued, contents) {
-        sources == sources_of(queued.files.all[..at], contents, kind)
-      }
-    }
-
     if file.kind != kind { continue }
     content = bulk.get(state.chunks, access.admit_job(job), queued.part(:source, at))
     sources.push(Source { name: file.name, content })

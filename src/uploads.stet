@@ -137,6 +137,10 @@ fn save(
       }
   }
 
+  claim if succeeds and not identical(state, old state) {
+    state.lots.count_under(viewer.team()) <= 20_000
+  }
+
   // The harm: a script is told that its upload is in, and the lot has other files.
   claim if succeeds {
     viewer.stored_lot(state, name) is some(saved)

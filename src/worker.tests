@@ -80,3 +80,8 @@ test "a deleted lot's job doesn't settle the lot that takes its name" {
     expect team.settled("A1").json_at("counts") == usual_counts
   })
 }
+
+// The scene with a full disk passes even if jobs are given up, so this checks the setting itself.
+test "a job is never given up, which would leave its lot queued for good" {
+  expect options.give_up is :not_ever
+}

@@ -81,26 +81,68 @@ These are under `/teams/:team`:
 
 ## What's proved, and what's tested
 
-**Proved,** for any wafers and test counts, once they've been read from the files:
+### Proved
+Each step from a file's rows to a wafer's page has its own claims, which hold for any input on which
+that step returns. Those about stored data trust the library's store and sign-in.
+
+**Lining up the files** (src/lot_files.stet). If a lot isn't rejected:
+- Every row of its maps becomes exactly one die, on the wafer that the row names, and there are no
+  other dies. No wafer is there twice, and no two of its dies are in the same place.
+- A wafer is scrapped just when the traveler lists it. It was lost at the first step that does, and
+  was broken if that step lists it as both.
+- Its test counts are those in final test's only row.
+
+These start from the decoded rows. Turning CSV text into rows, and which files are accepted, are only
+tested.
+
+**Reconciling** (src/reconcile.stet):
 - Each die gets exactly one fate, and the dies started equal the sum of the five counts.
 - A die is counted as scrapped just when its wafer was scrapped or broken. It's counted as inked just
   when its map marked it bad and its wafer wasn't scrapped.
 - The good and failed counts are final test's, and the unexplained count is never negative.
 - A lot is flagged just when its good and failed parts together are more than the maps allow.
 
-It's also proved that a request can open a team's lots only if its caller is in that team or has one
-of its keys. That trusts the library's sign-in and store.
+**What's stored** (src/uploads.stet, src/worker.stet, src/decision.stet and src/bulk.stet):
+- An upload that changes anything queues its lot, asks the queue for a job, and stores its files for
+  that job. It never overwrites a queued or reconciled lot, or takes a team past 20,000 lots.
+- A job reads back just those files, provided that the upload's id was new and they haven't been
+  touched since.
+- What it stores is the rejection, the flag or the report that those files come to. Each wafer's
+  counts are those of its stored dies, and the wafers' counts add up to the lot's.
+- It stores that only for the upload that it was added for, and changes no other lot.
 
-**Checked by the compiler:** reading the files and reconciling them use no clock, random number or
-other outside input, so the same files give the same attribution.
+Taking the files out of the form, and that the queue runs each job to its end, are only tested.
 
-**Checked on every change:** a reconciled lot can be deleted but never altered, only a lead decides
-who is in a team, and a team always has a lead.
+**What's shown** (src/summaries.stet and src/dies.stet):
+- A summary has the stored status, counts, flag or problem, and wafers.
+- A wafer's stored dies read back as they were. A page has the ones that were asked for, and following
+  `next` gives each of them once.
 
-**Only tested:**
-- Reading the CSV files, and that the order of the maps and their rows doesn't matter.
-- That allocated fates are spread evenly, and that the summaries and downloads show what was worked out.
+Picking the wafer by its name, writing the JSON and all of the CSV download are only tested.
+
+**Who may do what** (src/access.stet, src/privacy.stet and src/state.stet):
+- A request can open a team's lots only if its caller is in that team or has one of its keys.
+- For anyone else, looking up a lot gives the same answer or refusal whatever lots the team has. That
+  lookup is the summary, and the first step for a wafer, a download or a deletion. That the list of
+  lots and an upload give nothing away is only tested, and timing isn't checked at all.
+- For every route and job: only a lead decides who is in a team, though anyone may found or leave one.
+  A team keeps a lead, a lot belongs to the team that it's filed under, and a reconciled lot's summary
+  can be deleted but never altered. These are checked on every change too.
+
+### Checked, but not proved
+- **By the compiler:** working out a lot's result uses no clock, random number or other outside input,
+  so the same files give the same attribution.
+- **On every change:** a lot's stored dies change only as that lot is added, settled or deleted.
+
+### Only tested
+Besides what's named above:
+- That the order of the maps and their rows doesn't matter, and when two uploads are the same files.
+- That allocated fates are spread evenly.
+- That the summary, the wafer pages and the download agree with each other and with a plain model, on
+  generated lots.
 - That an accepted lot is reconciled despite crashes, power failures and disk faults.
-- That one team's backlog doesn't hold up another team's lot.
-- What each role and key may do within a team.
+- That one team's backlog doesn't hold up another team's lot, and how many are reconciled at once.
+- Which routes each role and key may call within a team.
+- The 429s for uploads and downloads, and the quota, which is tried with room for two small lots in
+  place of 100 GiB.
 - Size: on four cores, a lot of 2.6 million dies takes about 1 s to reconcile, and as long to download.

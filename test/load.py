@@ -1,5 +1,5 @@
 #!/usr/bin/env python3
-"""Tries the built server on the largest uploads, and on a burst that's cut short by a kill."""
+"""Tries the built server on the largest uploads, and on bursts, one of them cut short by a kill."""
 import json
 import os
 import subprocess
@@ -113,6 +113,24 @@ def try_lopsided(team):
         assert len(summary.get("problem", "")) < 1000, f"{lot}'s problem would be kept in memory"
 
 
+def try_largest_burst(busy, urgent):
+    """The wait is counted in the busy team's uploads, since seconds depend on the machine."""
+    largest, largest_counts = make_lot(wafers=1, side=1620)
+    small, counts = make_lot(wafers=3, side=100)
+    with ThreadPoolExecutor(4) as pool:
+        burst = [pool.submit(busy.upload, f"L{n}", largest) for n in range(24)]
+        while (before := sum(each.done() for each in burst)) < len(burst):
+            lot = f"U{time.monotonic_ns()}"
+            urgent.upload(lot, small)
+            assert urgent.counts(lot) == counts
+            waited_for = sum(each.done() for each in burst) - before
+            assert waited_for <= 6, f"the urgent lot waited for {waited_for} large uploads"
+
+    for n, upload in enumerate(burst):
+        upload.result()
+        assert busy.counts(f"L{n}") == largest_counts
+
+
 def main():
     server = start()
     try:
@@ -120,6 +138,7 @@ def main():
         try_largest(busy, "one-wafer", wafers=1, side=1620)
         try_largest(busy, "most-wafers", wafers=200, side=118)
         try_lopsided(busy)
+        try_largest_burst(busy, urgent)
 
         # With few files and many dies, a lot takes much longer to reconcile than to upload.
         form, counts = make_lot(wafers=3, side=150)

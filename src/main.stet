@@ -14,6 +14,7 @@ import server/saved_state
 import server/saved_state_disk
 import ./access
 import ./accounts
+import ./bulk
 import ./dies
 import ./keys
 import ./privacy
@@ -32,6 +33,10 @@ claim never uses private_rows.read_as except [
   access.admit_job,
   state.State.rules,
 ]
+
+// Every change that stores a lot's files or dies waits for its turn, so that one team's large lots
+// can't keep the store from another team.
+claim before bulk.put_all(_, _, _, _, _) inside bulk.in_turn { true }
 
 fn add_routes(edit router: http.Router<Text>) {
   accounts.add_routes(edit router)

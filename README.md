@@ -110,6 +110,7 @@ tested.
 - What it stores is the rejection, the flag or the report that those files come to. Each wafer's
   counts are those of its stored dies, and the wafers' counts add up to the lot's.
 - It stores that only for the upload that it was added for, and changes no other lot.
+- Files and dies are only stored in a turn, which teams take. That the turns are fair is only tested.
 
 Taking the files out of the form, and that the queue runs each job to its end, are only tested.
 
@@ -141,7 +142,8 @@ Besides what's named above:
 - That the summary, the wafer pages and the download agree with each other and with a plain model, on
   generated lots.
 - That an accepted lot is reconciled despite crashes, power failures and disk faults.
-- That one team's backlog doesn't hold up another team's lot, and how many are reconciled at once.
+- That one team's backlog, or its burst of the largest uploads, doesn't hold up another team's lot,
+  and how many are reconciled at once.
 - Which routes each role and key may call within a team.
 - The 429s for uploads and downloads, and the quota, which is tried with room for two small lots in
   place of 100 GiB.

@@ -25,7 +25,7 @@ pub const file_limits = attachments.Options {
 }
 
 // A team's other uploads wait with their bodies unread. Otherwise a burst would fill the memory for
-// bodies and the store's line of changes, and another team's upload would wait behind it.
+// bodies, and another team's upload would wait behind it.
 const uploads_at_once = 4
 
 const upload_limits = http.Options {
@@ -70,21 +70,27 @@ fn upload(
 fn store_files(caller: SignedIn<Text>, team: Str, name: Str, form: multipart.Form) -> Response {
   kinds = kinds_of(form)
   contents = form.files.map(file => file.content[..])
-  attachments.create_many(
-    rules.caller(caller),
-    team,
-    database.upload_folder(),
-    contents,
-    database,
-    (state, tx, stored) => {
-      files = List.filled_by(stored.size, at => {
-        LotFile { kind: kinds[at], name: form.files[at].header.client_file_name, file: stored[at] }
-      })
+  bulk.in_turn(team, contents, () => {
+    attachments.create_many(
+      rules.caller(caller),
+      team,
+      database.upload_folder(),
+      contents,
+      database,
+      (state, tx, stored) => {
+        files = List.filled_by(stored.size, at => {
+          LotFile {
+            kind: kinds[at],
+            name: form.files[at].header.client_file_name,
+            file: stored[at],
+          }
+        })
 
-      viewer = access.admit_uploader(state, tx.members, caller, team)
-      save(edit state, edit tx, viewer, name, LotFiles { all: files }, contents)
-    },
-  )
+        viewer = access.admit_uploader(state, tx.members, caller, team)
+        save(edit state, edit tx, viewer, name, LotFiles { all: files }, contents)
+      },
+    )
+  })
 }
 
 // Returns the kind of each of the form's files. It refuses a part that it doesn't know, since a map

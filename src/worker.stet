@@ -60,7 +60,9 @@ fn work(job: jobs.Job<Ticket>) {
 
   sources = store.read_state(database.state(), state => load(state, job)) else return
   outcome = cores.compute(() => Frozen.of(decide(sources))) else fail error.new(503, "canceled")
-  database.change(rules.no_caller(), (state, _) => settle(edit state, job, outcome))
+  bulk.in_turn(job.value.team, outcome.encoded_wafers.map(encoded => encoded[..]), () => {
+    database.change(rules.no_caller(), (state, _) => settle(edit state, job, outcome))
+  })
 }
 
 // The lot that the job was added for, if it's still there and still queued.

@@ -87,6 +87,17 @@ test "a malformed file is rejected, with its name" {
     == "test.csv: good: must be from 0 to 4294967295, on line 2"
 }
 
+test "a file of one line that isn't a map is rejected, even beside a good map" {
+  other = each(
+    "Export failed: tester offline\n",
+    "<Map wafer='W2'><Row>1101</Row></Map>",
+    "W2,3,4,1\n",
+    "\u{0}".repeat(4096),
+  )
+
+  expect reason([one_die, other]) == "map.csv: its header has no column named wafer"
+}
+
 test "a lot has at most 200 wafers" {
   rows = List.filled_by(201, n => "W{n},0,0,1\n")
   expect reason(["wafer,x,y,bin\n" + rows[..200].join("")]) == "accepted"

@@ -16,6 +16,15 @@ fn MapRow.die(self) -> Die {
   Die { x: @x, y: @y, bin: @bin, is_bad }
 }
 
+// The file's header has the columns that README.md asks of a map.
+spec fn is_map(source: Source) -> Bool {
+  open(source) returns reader
+    and reader.names.has("wafer")
+    and reader.names.has("x")
+    and reader.names.has("y")
+    and reader.names.has("bin")
+}
+
 // The rows of all the maps. Like `rows_in`, it's only for claims.
 fn map_rows(maps: [Source]) -> List<MapRow> {
   var rows = List<MapRow>()

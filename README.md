@@ -86,14 +86,15 @@ Each step from a file's rows to a wafer's page has its own claims, which hold fo
 that step returns. Those about stored data trust the library's store and sign-in.
 
 **Lining up the files** (src/lot_files.stet). If a lot isn't rejected:
+- Each of its maps has the columns `wafer`, `x`, `y` and `bin`.
 - Every row of its maps becomes exactly one die, on the wafer that the row names, and there are no
   other dies. No wafer is there twice, and no two of its dies are in the same place.
 - A wafer is scrapped just when the traveler lists it. It was lost at the first step that does, and
   was broken if that step lists it as both.
 - Its test counts are those in final test's only row.
 
-These start from the decoded rows. Turning CSV text into rows, and which files are accepted, are only
-tested.
+These start from the decoded header and rows. Decoding CSV text, and that good files are accepted, are
+only tested.
 
 **Reconciling** (src/reconcile.stet):
 - Each die gets exactly one fate, and the dies started equal the sum of the five counts.

@@ -98,6 +98,14 @@ test "a file of one line that isn't a map is rejected, even beside a good map" {
   expect reason([one_die, other]) == "map.csv: its header has no column named wafer"
 }
 
+test "a map needs each of its columns, but needn't have rows" {
+  column = each("wafer", "x", "y", "bin")
+  map = each("wafer,x,y,bin\n", "wafer,x,y,bin\nW2,0,0,1\n")
+  expect reason([one_die, map]) == "accepted"
+  expect reason([one_die, map.replace(column, "other")])
+    == "map.csv: its header has no column named {column}"
+}
+
 test "a lot has at most 200 wafers" {
   rows = List.filled_by(201, n => "W{n},0,0,1\n")
   expect reason(["wafer,x,y,bin\n" + rows[..200].join("")]) == "accepted"

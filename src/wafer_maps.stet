@@ -64,6 +64,7 @@ spec fn is_in_order(dies: [Die]) -> Bool {
 
 fn read_maps(maps: [Source]) -> List<Wafer> {
   claim if succeeds and map_rows(maps) returns rows { has_each_row_once(result, rows) }
+  claim if succeeds { maps.all(is_map) }
   claim if succeeds {
     names_differ(result)
       and every wafer in result { wafer.scrap is none and is_in_order(wafer.dies) }
@@ -99,6 +100,7 @@ spec fn holds_rows(groups: DiesByWafer, rows: [MapRow]) -> Bool {
 
 fn group_dies(maps: [Source]) -> DiesByWafer {
   claim if succeeds and map_rows(maps) returns rows { holds_rows(result, rows) }
+  claim if succeeds { maps.all(is_map) }
 
   var groups = DiesByWafer()
   for at, source in maps {
@@ -106,10 +108,23 @@ fn group_dies(maps: [Source]) -> DiesByWafer {
       holds_rows(groups, map_rows.given(maps).after(at).rows)
     }
 
+    require_map_columns(source)
     add_map(source, edit groups)
   }
 
   groups
+}
+
+// Decoding a row looks for these too, but a file of one line has no rows.
+fn require_map_columns(source: Source) {
+  claim if succeeds { is_map(source) }
+
+  reader = open(source)
+  for column in ["wafer", "x", "y", "bin"] {
+    if not reader.names.has(column) {
+      fail Rejection { reason: "{source.name}: its header has no column named {column}" }
+    }
+  }
 }
 
 spec fn has_gained(now: DiesByWafer, before: DiesByWafer, rows: [MapRow]) -> Bool {

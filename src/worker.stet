@@ -41,7 +41,12 @@ pub fn add_workers(edit router: http.Router<Text>) {
   router.background(() => Reconciliations {}.run_calls(database, :exact, work, options))
 }
 
-pub fn enqueue(edit tx: Tx, ticket: Ticket) { Reconciliations {}.add(edit tx, ticket.team, ticket) }
+pub fn enqueue(edit tx: Tx, ticket: Ticket) {
+  // The queue gives turns by owner, so that has to be the lot's team.
+  claim any jobs.Queue.add(_, _, owner, _) returned _ { owner == ticket.team }
+
+  Reconciliations {}.add(edit tx, ticket.team, ticket)
+}
 
 fn work(job: jobs.Job<Ticket>) {
   // What's saved is what was decided from the files that were loaded for this job.
@@ -56,7 +61,9 @@ fn work(job: jobs.Job<Ticket>) {
   }
 
   // Unless its lot is no longer waiting, a job whose change isn't saved fails, and is tried again.
-  claim if succeeds { load returned none or saved_state.Database.change returned _ }
+  claim if succeeds {
+    load returned none or (saved_state.Database.change returned _ and settle returned _)
+  }
 
   sources = store.read_state(database.state(), state => load(state, job)) else return
   outcome = cores.compute(() => Frozen.of(decide(sources))) else fail error.new(503, "canceled")

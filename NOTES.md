@@ -9,6 +9,17 @@
   flags only too many good parts. The unexplained count would be negative, so this is flagged too.
 - **How many dies had a wafer that was scrapped before it was mapped?** The files don't say, and its
   name may be a typo. The lot is rejected until the maps list that wafer's dies, with any bin code.
+- **Should a map with a header and no rows reject its lot?** It's accepted, and adds no dies. If it
+  was an export that failed, the lot is reconciled without that wafer.
+- **Should anyone who can reach the server be able to join and create teams?** They can. Quotas and
+  turns are for each team, so someone with many teams gets many shares, and can fill the memory or the
+  disk for everyone. A lot stays in memory, and a contrived 4 KB upload takes 250 KB there. The
+  alternative is accounts by invitation, with teams that an operator creates.
+- **Should people have to accept a place in a team?** They don't. So a stranger can make someone the
+  only lead of 100 teams. That person then can't create a team, and can leave each one only by naming
+  another lead. The alternative is invitations.
+- **Should a key end when the lead who made it is removed?** It works until it's revoked, so that the
+  test floor isn't stopped. A former lead who kept a copy can still upload lots and read summaries.
 
 ## Rules that must always hold
 1. Every die that a lot started is counted exactly once: as good, scrapped, inked, failed at test or
@@ -33,6 +44,7 @@
   letter or a digit. Case matters. An upload under any other name gets 404.
 - A lot has at most 200 wafers and 200 map files. Coordinates run from -32768 to 32767, and bins from
   0 to 65535. A step's name has at most 200 characters, and a file's at most 255 bytes.
+- A map's `result` is `pass` or `fail` in lower case, or is empty. Anything else rejects the lot.
 - Wafers are listed with shorter names first, so W2 comes before W10. Dies go by y, and then by x.
 - The download is made for a spreadsheet, so a name that one would run or turn into a number, such as
   `=1+1` or `007`, has a `'` before it. A person may have eight downloads under way, and gets 429 for more.
@@ -43,7 +55,6 @@
 - A team may keep 20,000 lots and 100 GiB of files. Past the first an upload gets 409, and past the
   second 403.
 - A deleted lot is gone at once, and is erased from the disk within a day.
-- A key belongs to its team, and works until it's revoked, even if the lead who made it has left.
-- A lead may add anyone who has joined, without asking them. Someone who is in 100 teams can't create
-  another.
+- A team may have 100 keys, and gets 409 for more.
+- Someone who is in 100 teams can't create another.
 - Accounts and teams can't be deleted.

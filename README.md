@@ -10,7 +10,13 @@ failed at test or unexplained. NOTES.md has the open questions and the finer rul
     tmp/main
 
 It listens on `HOST` (127.0.0.1) and `PORT` (8080), and keeps its data in the folder `DATA` (data).
-Anyone who can reach it can join and create a team. In another shell:
+Anyone who can reach it can join and create a team.
+
+`STET_MEMORY` limits its memory, as in `STET_MEMORY=4G`. Allow 1 GiB for each team that sends a burst
+of the largest uploads at the same time, and 60 KB for each stored lot of 25 wafers, which keeps the
+lots in half of it. If memory runs short, any team's upload can get 500, 503 or 507.
+
+In another shell:
 
     field() { python3 -c "import json, sys; print(json.load(sys.stdin)['$1'])"; }
     api=http://127.0.0.1:8080
@@ -32,7 +38,8 @@ The summary has
 ## A lot's files
 
 An upload is a multipart form of up to 32 MiB. Each file is UTF-8 CSV with a header row. The columns
-may be in any order and any case, and others are ignored.
+may be in any order and any case, and others are ignored. There may be up to 1,000, and no two may
+have the same name.
 
 | Part | Columns | |
 |-|-|-|
@@ -123,7 +130,8 @@ Taking the files out of the form, and that the queue runs each job to its end, a
 Picking the wafer by its name, writing the JSON and all of the CSV download are only tested.
 
 **Who may do what** (src/access.stet, src/privacy.stet and src/state.stet):
-- A request can open a team's lots only if its caller is in that team or has one of its keys.
+- A request can open a team's lots only if its caller is in that team or has one of its keys. That
+  nobody else can add, replace or delete a lot is only tested.
 - For anyone else, looking up a lot gives the same answer or refusal whatever lots the team has. That
   lookup is the summary, and the first step for a wafer, a download or a deletion. That the list of
   lots and an upload give nothing away is only tested, and timing isn't checked at all.

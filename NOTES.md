@@ -1,32 +1,15 @@
 # Notes
 
 ## Open questions
-- **Which dies were good, failed or lost after assembly?** Final test gives only counts, yet each die
-  has to be counted under exactly one heading. So the dies that went to assembly share those three
-  counts evenly, in a fixed order, and are marked `allocated`. A lot's totals are exact, but a
-  wafer's good, failed and unexplained counts are only its share of them.
-- **What if the good parts fit the maps, but the good and failed parts together don't?** The spec
-  flags only too many good parts. The unexplained count would be negative, so this is flagged too.
-- **How many dies had a wafer that was scrapped before it was mapped?** The files don't say, and its
-  name may be a typo. The lot is rejected until the maps list that wafer's dies, with any bin code.
 - **Should a map with a header and no rows reject its lot?** It's accepted, and adds no dies. If it
   was an export that failed, the lot is reconciled without that wafer.
-- **Should anyone who can reach the server be able to join and create teams?** They can. Quotas and
-  turns are for each team, so someone with many teams gets many shares, and can fill the memory or the
-  disk for everyone. A lot stays in memory, and a contrived 4 KB upload takes 250 KB there. The
-  alternative is accounts by invitation, with teams that an operator creates.
-- **Should people have to accept a place in a team?** They don't. So a stranger can make someone the
-  only lead of 100 teams. That person then can't create a team, and can leave each one only by naming
-  another lead. The alternative is invitations.
-- **Should a key end when the lead who made it is removed?** It works until it's revoked, so that the
-  test floor isn't stopped. A former lead who kept a copy can still upload lots and read summaries.
 
 ## Rules that must always hold
 1. Every die that a lot started is counted exactly once: as good, scrapped, inked, failed at test or
    unexplained.
 2. A die on a scrapped wafer is counted as scrapped, and never as inked.
-3. The unexplained count is never negative. A lot whose final test reports more parts than its maps
-   allow is flagged, and not reconciled.
+3. The unexplained count is never negative. A lot whose good and failed parts together are more than
+   its maps allow is flagged, and not reconciled.
 4. The same files always give the same attribution.
 5. A lot that was accepted is never lost or left waiting, even if the server crashes.
 6. One team's backlog doesn't keep another team's lot waiting.
@@ -36,6 +19,10 @@
 - Uploading a lot's own files again changes nothing and gets 200, whatever their names and order.
 - Other files replace a flagged or rejected lot. A queued or reconciled one gets 409 until it's deleted.
 - A lot that isn't reconciled has no wafers or dies to show, and asking for them gets 409.
+- A lot's totals are exact, but a wafer's good, failed and unexplained counts are only its even share
+  of them, allocated in a fixed order.
+- A scrapped or broken wafer that has no map rejects the lot, since the files don't say how many dies
+  it had. The maps have to list that wafer's dies, with any bin code.
 - A wafer that the traveler lists more than once was lost at the first of those steps. If one step
   lists it as both, it was broken.
 - A lot is rejected if its maps list a die twice or have no dies, if its traveler has no steps, or
@@ -56,5 +43,6 @@
   second 403.
 - A deleted lot is gone at once, and is erased from the disk within a day.
 - A team may have 100 keys, and gets 409 for more.
+- A lead may add someone to a team without their accepting.
 - Someone who is in 100 teams can't create another.
 - Accounts and teams can't be deleted.

@@ -2,7 +2,7 @@
 
 An HTTP service that works out where every die of a lot went. A product team uploads a lot's wafer
 maps, traveler and final test counts, and a background job counts each die as good, scrapped, inked,
-failed at test or unexplained. NOTES.md has the open questions and the finer rules.
+failed at test or unexplained. NOTES.md has the finer rules.
 
 ## Run it
 
@@ -10,7 +10,9 @@ failed at test or unexplained. NOTES.md has the open questions and the finer rul
     tmp/main
 
 It listens on `HOST` (127.0.0.1) and `PORT` (8080), and keeps its data in the folder `DATA` (data).
-Anyone who can reach it can join and create a team.
+
+Anyone who can reach it can join and create teams, and each team gets its own quota and turns. So the
+service is for a fab's own network, where its users are trusted not to exhaust it.
 
 `STET_MEMORY` limits its memory, as in `STET_MEMORY=4G`. Allow 1 GiB for each team that sends a burst
 of the largest uploads at the same time, and 60 KB for each stored lot of 25 wafers, which keeps the
@@ -85,6 +87,9 @@ These are under `/teams/:team`:
 | `DELETE /members/:id` | lead, or that member | |
 | `POST /keys` | lead | `{label, password}` gets a `key`, which is shown only once |
 | `GET /keys`, `DELETE /keys/:id` | lead | |
+
+A key belongs to its team, and outlives the lead who made it. So when someone leaves, a lead should
+revoke any key that they may have kept.
 
 ## What's proved, and what's tested
 

@@ -52,12 +52,16 @@ pub const usual_counts = `{"started":12,"good":3,"scrapped":4,"inked":2,"failed"
 
 // Each part of the form is its name and a file's text.
 pub fn put_form(client: TestClient, path: Str, parts: [(Str, Str)]) -> Reply {
+  put_files(client, path, parts.map(((part, text)) => TestFile { part, name: "{part}.csv", text }))
+}
+
+pub data TestFile { part: Text, name: Text, text: Text }
+
+pub fn put_files(client: TestClient, path: Str, files: [TestFile]) -> Reply {
   var body = ""
-  for (name, text) in parts {
-    body.add(
-      "--cut\r\nContent-Disposition: form-data; name=\"{name}\"; filename=\"{name}.csv\"\r\n"
-    )
-    body.add("\r\n{text}\r\n")
+  for file in files {
+    body.add("--cut\r\nContent-Disposition: form-data; ")
+    body.add("name=\"{file.part}\"; filename=\"{file.name}\"\r\n\r\n{file.text}\r\n")
   }
 
   client.with_header("content-type", "multipart/form-data; boundary=cut")

@@ -92,15 +92,16 @@ test "the summary, the wafer pages and the download agree with a generated lot's
 ) {
   set_time_limit(2m)
   lot = draw.lot()
-  maps = lot.maps()
+  (maps, final_test, traveler) = (lot.maps(), lot.final_test(), lot.traveler())
+  var parts: List<(Str, Str)> = [
+    ("map", maps[0]),
+    ("final_test", final_test),
+    ("traveler", traveler),
+  ]
+  if maps.get(1) is some(second) { parts.push(("map", second)) }
   with_server(() => {
     team = new_team("ann")
-    _ = put_form(team.lead, team.lot("A1"), [
-      ("map", maps[0]),
-      ("final_test", lot.final_test()),
-      ("traveler", lot.traveler()),
-      ("map", maps[1]),
-    ])
+    _ = put_form(team.lead, team.lot("A1"), parts)
 
     summary = team.settled("A1")
     if lot.good + lot.failed > lot.allowed() { return check_flagged(team, lot, summary) }

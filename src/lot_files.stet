@@ -43,6 +43,9 @@ pub fn read(sources: Sources) -> Evidence uses nothing {
   // The harm: no file is passed over as a map with no dies, when it isn't a map at all.
   claim if succeeds { sources.maps.all(is_map) }
 
+  // The harm: no map adds nothing to the lot, which would then look clean without that wafer.
+  claim if succeeds { sources.maps.all(has_dies) }
+
   // The harm: no wafer or die is there twice, to be counted twice.
   claim if succeeds {
     names_differ(result.wafers) and every wafer in result.wafers { is_in_order(wafer.dies) }

@@ -152,7 +152,7 @@ test "the order of the maps and their rows doesn't matter" (
 
 fn read_model(lot: ModelLot) -> Evidence {
   maps = lot.maps()
-  read_texts([maps[0], maps[1]], lot.traveler(), lot.final_test())
+  read_texts(maps.map(map => map[..]), lot.traveler(), lot.final_test())
 }
 
 test "a generated lot is read as the model says" (draw: Draw) {
@@ -182,6 +182,19 @@ test "a lost wafer that has no map is found, wherever it is" (draw: Draw, pick: 
   edit step = lot.steps[Int(pick) % lot.steps.size]
   if each(false, true) { step.broken = [unmapped] } else { step.scrapped = [unmapped] }
   expect read_model(lot) fails e and e.reason.ends_with("but has no map")
+}
+
+test "a map with no dies is found and named, wherever it is" (draw: Draw, pick: u8) {
+  lot = draw.lot()
+  header = each("wafer,x,y,bin", "\u{feff}Result, BIN ,y,x,wafer,tester")
+  ending = each("", "\n", "\r\n\r\n\n")
+  var maps = lot.maps().map(map => source("map.csv", map))
+  maps.insert(Int(pick) % (maps.size + 1), source("cut short.csv", header + ending))
+  expect read(Sources {
+    maps,
+    traveler: source("traveler.csv", lot.traveler()),
+    final_test: source("test.csv", lot.final_test()),
+  }) fails Rejection { reason: "cut short.csv: it has no dies" }
 }
 
 test "no bytes cause a panic" (map: List<u8>, traveler: Text, final_test: Text) {

@@ -52,7 +52,10 @@ pub fn Draw.lot(self) -> ModelLot {
 
 fn ModelDie.place(self) -> (WaferName, Int, Int) { (@wafer, @x, @y) }
 
-pub fn ModelLot.maps(self) -> List<Text> { [map_of(@dies[..@cut]), map_of(@dies[@cut..])] }
+// A map with no dies would reject the lot, so there's just one if `cut` is 0.
+pub fn ModelLot.maps(self) -> List<Text> {
+  if @cut == 0 { [map_of(@dies)] } else { [map_of(@dies[..@cut]), map_of(@dies[@cut..])] }
+}
 
 fn map_of(dies: [ModelDie]) -> Text {
   rows = dies.map(die => "{die.wafer.label},{die.x},{die.y},{die.bin.number},{die.bin.result}\n")

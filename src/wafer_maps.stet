@@ -25,6 +25,10 @@ spec fn is_map(source: Source) -> Bool {
     and reader.names.has("bin")
 }
 
+spec fn has_dies(source: Source) -> Bool {
+  if rows_in<MapRow>(source) returns rows { not rows.is_empty() }
+}
+
 // The rows of all the maps. Like `rows_in`, it's only for claims.
 fn map_rows(maps: [Source]) -> List<MapRow> {
   var rows = List<MapRow>()

@@ -1,8 +1,7 @@
 # Notes
 
 ## Open questions
-- **Should a map with a header and no rows reject its lot?** It's accepted, and adds no dies. If it
-  was an export that failed, the lot is reconciled without that wafer.
+None.
 
 ## Rules that must always hold
 1. Every die that a lot started is counted exactly once: as good, scrapped, inked, failed at test or
@@ -14,6 +13,7 @@
 5. A lot that was accepted is never lost or left waiting, even if the server crashes.
 6. One team's backlog doesn't keep another team's lot waiting.
 7. Nobody outside a team sees or changes its lots.
+8. No lot is reconciled while one of its map files adds no dies to it.
 
 ## Other rules
 - Uploading a lot's own files again changes nothing and gets 200, whatever their names and order.
@@ -25,8 +25,12 @@
   it had. The maps have to list that wafer's dies, with any bin code.
 - A wafer that the traveler lists more than once was lost at the first of those steps. If one step
   lists it as both, it was broken.
-- A lot is rejected if its maps list a die twice or have no dies, if its traveler has no steps, or
-  if its final test has more than one row, which could be a total or a retest.
+- A lot is rejected if any one of its maps has no dies, with the problem `NAME: it has no dies`. Blank
+  lines aren't dies. If the file is empty or malformed, the problem says that instead.
+- A lot is rejected if its maps list a die twice, if its traveler has no steps, or if its final test
+  has more than one row, which could be a total or a retest.
+- A lot that's already reconciled is never checked again. To check it, delete it and upload it again.
+- A form's part that has an empty file name and no content is a file input left empty, and is ignored.
 - A lot's or a wafer's name is 1 to 64 ASCII letters, digits, `.`, `_` or `-`, and starts with a
   letter or a digit. Case matters. An upload under any other name gets 404.
 - A lot has at most 200 wafers and 200 map files. Coordinates run from -32768 to 32767, and bins from

@@ -45,7 +45,7 @@ have the same name.
 
 | Part | Columns | |
 |-|-|-|
-| `map`, one or more | `wafer,x,y,bin`, and optionally `result` | A row for each die. Bin 1 passes and any other is inked, unless `result` says `pass` or `fail` |
+| `map`, one or more | `wafer,x,y,bin`, and optionally `result` | A row for each die, and at least one in each file. Bin 1 passes and any other is inked, unless `result` says `pass` or `fail` |
 | `traveler` | `step,scrapped,broken` | A row for each step, in order. The last two list wafers, with spaces between |
 | `final_test` | `good,failed` | One row, with the lot's totals |
 
@@ -98,15 +98,15 @@ Each step from a file's rows to a wafer's page has its own claims, which hold fo
 that step returns. Those about stored data trust the library's store and sign-in.
 
 **Lining up the files** (src/lot_files.stet). If a lot isn't rejected:
-- Each of its maps has the columns `wafer`, `x`, `y` and `bin`.
+- Each of its maps has the columns `wafer`, `x`, `y` and `bin`, and at least one row.
 - Every row of its maps becomes exactly one die, on the wafer that the row names, and there are no
   other dies. No wafer is there twice, and no two of its dies are in the same place.
 - A wafer is scrapped just when the traveler lists it. It was lost at the first step that does, and
   was broken if that step lists it as both.
 - Its test counts are those in final test's only row.
 
-These start from the decoded header and rows. Decoding CSV text, and that good files are accepted, are
-only tested.
+These start from the decoded header and rows. Decoding CSV text, a problem's words, and that good files
+are accepted, are only tested.
 
 **Reconciling** (src/reconcile.stet):
 - Each die gets exactly one fate, and the dies started equal the sum of the five counts.

@@ -71,7 +71,7 @@ test "files that contradict each other are rejected" {
 }
 
 test "a malformed file is rejected, with its name" {
-  expect reason(["wafer,x,y,bin\n"]) == "the maps have no dies"
+  expect reason(["wafer,x,y,bin\n"]) == "map.csv: it has no dies"
   expect reason([one_die, ""]) == "map.csv: it's empty"
   expect reason([one_die + "W1,1,0,seven\n"]) == "map.csv: bin: must be a whole number, on line 3"
   expect reason([one_die + "W1,1\n"])
@@ -98,10 +98,12 @@ test "a file of one line that isn't a map is rejected, even beside a good map" {
   expect reason([one_die, other]) == "map.csv: its header has no column named wafer"
 }
 
-test "a map needs each of its columns, but needn't have rows" {
+test "a map needs each of its columns, whether or not it has rows" {
   column = each("wafer", "x", "y", "bin")
-  map = each("wafer,x,y,bin\n", "wafer,x,y,bin\nW2,0,0,1\n")
-  expect reason([one_die, map]) == "accepted"
+  (map, with_columns) =
+    each(("wafer,x,y,bin\n", "map.csv: it has no dies"), ("wafer,x,y,bin\nW2,0,0,1\n", "accepted"))
+
+  expect reason([one_die, map]) == with_columns
   expect reason([one_die, map.replace(column, "other")])
     == "map.csv: its header has no column named {column}"
 }
@@ -147,7 +149,12 @@ test "the order of the maps and their rows doesn't matter" (
   rng.shuffle(edit rows)
   cut = rng.below(rows.size)
   halves = ["wafer,x,y,bin\n" + rows[..cut].join(""), "wafer,x,y,bin\n" + rows[cut..].join("")]
-  expect read_texts([halves[0], halves[1]]) == in_order
+  if cut == 0 {
+    expect reason([halves[0], halves[1]]) == "map.csv: it has no dies"
+    expect read_texts([halves[1]]) == in_order
+  } else {
+    expect read_texts([halves[0], halves[1]]) == in_order
+  }
 }
 
 fn read_model(lot: ModelLot) -> Evidence {

@@ -68,15 +68,13 @@ spec fn is_in_order(dies: [Die]) -> Bool {
 
 fn read_maps(maps: [Source]) -> List<Wafer> {
   claim if succeeds and map_rows(maps) returns rows { has_each_row_once(result, rows) }
-  claim if succeeds { maps.all(is_map) }
+  claim if succeeds { maps.all(is_map) and maps.all(has_dies) }
   claim if succeeds {
     names_differ(result)
       and every wafer in result { wafer.scrap is none and is_in_order(wafer.dies) }
   }
 
   dies_by_wafer = group_dies(maps)
-  if dies_by_wafer.is_empty() { fail Rejection { reason: "the maps have no dies" } }
-
   var wafers = list_wafers(dies_by_wafer)
   sort_each(edit wafers)
   prove every name, _ in dies_by_wafer { has_wafer(wafers, name) }
@@ -104,7 +102,7 @@ spec fn holds_rows(groups: DiesByWafer, rows: [MapRow]) -> Bool {
 
 fn group_dies(maps: [Source]) -> DiesByWafer {
   claim if succeeds and map_rows(maps) returns rows { holds_rows(result, rows) }
-  claim if succeeds { maps.all(is_map) }
+  claim if succeeds { maps.all(is_map) and maps.all(has_dies) }
 
   var groups = DiesByWafer()
   for at, source in maps {
@@ -142,8 +140,9 @@ fn add_map(source: Source, edit groups: DiesByWafer) {
     has_gained(groups, old groups, rows)
   }
 
-  var reader = open(source)
-  spec var done = 0
+  claim if succeeds { has_dies(source) }
+
+  var reader = open(source), done = 0
   while next_row<MapRow>(source, edit reader) is some(row) {
     invariant done >= 0
     invariant if rows_in<MapRow>(source) returns _ {
@@ -151,9 +150,11 @@ fn add_map(source: Source, edit groups: DiesByWafer) {
         and has_gained(groups, old groups, rows_in<MapRow>.given(source).after(done).rows)
     }
 
-    spec done += 1
+    done += 1
     add_die(row, edit groups)
   }
+
+  if done == 0 { fail Rejection { reason: "{source.name}: it has no dies" } }
 }
 
 fn add_die(row: MapRow, edit groups: DiesByWafer) {

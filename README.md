@@ -123,7 +123,8 @@ are accepted, are only tested.
 - What it stores is the rejection, the flag or the report that those files come to. Each wafer's
   counts are those of its stored dies, and the wafers' counts add up to the lot's.
 - It stores that only for the upload that it was added for, and changes no other lot.
-- Files and dies are only stored in a turn, which teams take. That the turns are fair is only tested.
+- Files and dies are only stored in a turn, which an upload or a job takes under the name of the lot's
+  own team. That the turns are fair, and that each is given the right size, are only tested.
 
 Taking the files out of the form, and that the queue runs each job to its end, are only tested.
 

@@ -38,6 +38,10 @@ claim never uses private_rows.read_as except [
 // can't keep the store from another team.
 claim before bulk.put_all(_, _, _, _, _) inside bulk.in_turn { true }
 
+// Each of these claims that it takes its turn under the name of the team whose lot it stores. Under
+// any other name, it would wait behind another team's backlog, or give its own team more places.
+claim never uses bulk.in_turn except [uploads.store_files, worker.work]
+
 fn add_routes(edit router: http.Router<Text>) {
   accounts.add_routes(edit router)
   teams.add_routes(edit router)

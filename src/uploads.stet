@@ -68,6 +68,10 @@ fn upload(
 }
 
 fn store_files(caller: SignedIn<Text>, team: Str, name: Str, form: multipart.Form) -> Response {
+  // The turn is that of the team whose lot is stored.
+  claim before bulk.in_turn(name_in_line, _, _) { name_in_line == team }
+  claim before bulk.put_all(_, owner, _, _, _) { owner.team() == team }
+
   kinds = kinds_of(form)
   contents = form.files.map(file => file.content[..])
   bulk.in_turn(team, contents, () => {

@@ -65,6 +65,10 @@ fn work(job: jobs.Job<Ticket>) {
     load returned none or (saved_state.Database.change returned _ and settle returned _)
   }
 
+  // The turn is that of the team whose lot is stored.
+  claim before bulk.in_turn(name_in_line, _, _) { name_in_line == job.value.team }
+  claim before bulk.put_all(_, owner, _, _, _) { owner.team() == job.value.team }
+
   sources = store.read_state(database.state(), state => load(state, job)) else return
   outcome = cores.compute(() => Frozen.of(decide(sources))) else fail error.new(503, "canceled")
   bulk.in_turn(job.value.team, outcome.encoded_wafers.map(encoded => encoded[..]), () => {

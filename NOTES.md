@@ -41,6 +41,7 @@ None.
   `=1+1` or `007`, has a `'` before it. A person may have eight downloads under way, and gets 429 for more.
 - Four of a team's uploads are read at once. Its others wait, and get 429 after ten minutes.
 - Teams take turns to save uploads and results, up to 16 MiB at once. A larger one is saved alone.
+  Each waits for about one large change of each busy team, however many those teams have waiting.
 - Up to four lots are reconciled at once, and at most two of one team's. The fourth worker is kept for
   a team that has none running. Teams take turns.
 - A team may keep 20,000 lots and 100 GiB of files. Past the first an upload gets 409, and past the

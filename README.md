@@ -124,7 +124,7 @@ are accepted, are only tested.
   counts are those of its stored dies, and the wafers' counts add up to the lot's.
 - It stores that only for the upload that it was added for, and changes no other lot.
 - Files and dies are only stored in a turn, which an upload or a job takes under the name of the lot's
-  own team. That the turns are fair, and that each is given the right size, are only tested.
+  own team. That the turns are fair, and count the right bytes, is only tested.
 
 Taking the files out of the form, and that the queue runs each job to its end, are only tested.
 
@@ -159,6 +159,8 @@ Besides what's named above:
 - That an accepted lot is reconciled despite crashes, power failures and disk faults.
 - That one team's backlog, or its burst of the largest uploads, doesn't hold up another team's lot,
   and how many are reconciled at once.
+- That a change waits for at most one large change of each busy team, with up to five such teams. This
+  is tried on the turns alone, in simulated time. The whole server is tried with one busy team.
 - Which routes each role and key may call within a team.
 - The 429s for uploads and downloads, and the quota, which is tried with room for two small lots in
   place of 100 GiB.

@@ -124,7 +124,7 @@ are accepted, are only tested.
   counts are those of its stored dies, and the wafers' counts add up to the lot's.
 - It stores that only for the upload that it was added for, and changes no other lot.
 - Files and dies are only stored in a turn, which an upload or a job takes under the name of the lot's
-  own team. That the turns are fair, and count the right bytes, is only tested.
+  own team. That the turns are fair is only tested, and the size that each asks for isn't proved.
 
 Taking the files out of the form, and that the queue runs each job to its end, are only tested.
 

@@ -8,27 +8,42 @@ None.
    unexplained.
 2. A die on a scrapped wafer is counted as scrapped, and never as inked.
 3. The unexplained count is never negative. A lot whose good and failed parts together are more than
-   its maps allow is flagged, and not reconciled.
+   its maps allow is flagged, and not reconciled. With final test by wafer, that goes for each wafer.
 4. The same files always give the same attribution.
 5. A lot that was accepted is never lost or left waiting, even if the server crashes.
 6. One team's backlog doesn't keep another team's lot waiting.
 7. Nobody outside a team sees or changes its lots.
 8. No lot is reconciled while one of its map files adds no dies to it.
+9. With a start list, every die that it lists is counted exactly once, on its own wafer.
+10. With final test by wafer, no wafer's parts are credited to another.
+11. A short start list that stands for millions of dies doesn't keep another team's lot waiting.
 
 ## Other rules
 - Uploading a lot's own files again changes nothing and gets 200, whatever their names and order.
 - Other files replace a flagged or rejected lot. A queued or reconciled one gets 409 until it's deleted.
 - A lot that isn't reconciled has no wafers or dies to show, and asking for them gets 409.
-- A lot's totals are exact, but a wafer's good, failed and unexplained counts are only its even share
-  of them, allocated in a fixed order.
-- A scrapped or broken wafer that has no map rejects the lot, since the files don't say how many dies
-  it had. The maps have to list that wafer's dies, with any bin code.
+- If final test gives the lot's totals (`by_lot`), a wafer's good, failed and unexplained counts are
+  only its even share of them, allocated in a fixed order.
+- If final test has a `wafer` column (`by_wafer`), a wafer's good and failed counts are its row's, and
+  its fates are spread evenly within it. A wafer with no row had no parts tested. One that has two
+  rows, or isn't in the lot, rejects the lot. A flag is for the first wafer that has too many parts.
+- An upload has one start list at most, and needs a map only if it has none. Otherwise it gets 400.
+- With a start list, a scrapped or broken wafer may have a partial map, or none. Its unmapped dies are
+  scrapped, and follow its mapped ones, with no place or bin. Any other wafer's maps have just as many
+  dies as it started.
+- A lot is rejected if its start list has a wafer twice, lacks one that a map or the traveler has, or
+  gives one fewer dies than its maps have. A list has 1 to 200 wafers, of at least one die each and at
+  most 5,000,000 in all.
+- Without a start list, a scrapped or broken wafer that has no map rejects the lot, since the files
+  don't say how many dies it had.
+- A rejection comes before a flag, and gives just one of the lot's problems. The order of the rows in
+  a start list or final test doesn't change which wafer it names.
 - A wafer that the traveler lists more than once was lost at the first of those steps. If one step
   lists it as both, it was broken.
 - A lot is rejected if any one of its maps has no dies, with the problem `NAME: it has no dies`. Blank
   lines aren't dies. If the file is empty or malformed, the problem says that instead.
-- A lot is rejected if its maps list a die twice, if its traveler has no steps, or if its final test
-  has more than one row, which could be a total or a retest.
+- A lot is rejected if its maps list a die twice, or if its traveler or final test has no rows. So is
+  one whose final test has no `wafer` column and more than one row, which could be a total or a retest.
 - A lot that's already reconciled is never checked again. To check it, delete it and upload it again.
 - A form's part that has an empty file name and no content is a file input left empty, and is ignored.
 - A lot's or a wafer's name is 1 to 64 ASCII letters, digits, `.`, `_` or `-`, and starts with a

@@ -60,8 +60,19 @@ pub fn decide(sources: Sources) -> Outcome uses nothing {
   claim if result.status is :reconciled(report) {
     lot_files.read(sources) returns evidence
       and report.counts.started == evidence.wafers.sum(wafer => wafer.dies.size)
-      and report.counts.good == evidence.final_test.good
-      and report.counts.failed == evidence.final_test.failed
+      and if evidence.final_test is :by_lot(totals) {
+        report.counts.good == totals.good and report.counts.failed == totals.failed
+      }
+  }
+
+  // The harm: a wafer is credited with another's parts.
+  claim if result.status is :reconciled(report)
+      and lot_files.read(sources) returns evidence
+      and evidence.final_test is :by_wafer(rows) {
+    every wafer in report.wafers {
+      wafer.counts.good == (rows.get(wafer.wafer)?.good else 0)
+        and wafer.counts.failed == (rows.get(wafer.wafer)?.failed else 0)
+    }
   }
 
   // The harm: a scrapped wafer's summary shows dies that were inked, or that reached final test.

@@ -1,8 +1,8 @@
 // Reads a lot's CSV files and lines them up. README.md describes their columns.
-part traveler, wafer_maps
+part final_test, traveler, wafer_maps
 
 import csv
-import ./reconcile { Die, Evidence, FinalTest, Scrap, ScrapCause, Wafer }
+import ./reconcile { Die, Evidence, FinalTest, PartsByWafer, Scrap, ScrapCause, Tested, Wafer }
 
 // A carrier holds 25 wafers. Each one's counts are kept in memory, so there has to be a limit.
 pub const max_wafers = 200
@@ -36,8 +36,8 @@ pub fn read(sources: Sources) -> Evidence uses nothing {
     follows(result.wafers, steps)
   }
 
-  claim if succeeds and rows_in<TestRow>(sources.final_test) returns rows {
-    says(rows, result.final_test)
+  claim if succeeds {
+    reports(sources.final_test, result.final_test, result.wafers)
   }
 
   // The harm: no file is passed over as a map with no dies, when it isn't a map at all.
@@ -61,37 +61,13 @@ pub fn read(sources: Sources) -> Evidence uses nothing {
 
   var wafers = read_maps(sources.maps)
   apply_traveler(sources.traveler, edit wafers)
-  Evidence { wafers, final_test: read_final_test(sources.final_test) }
+  final_test = read_final_test(sources.final_test, wafers)
+  Evidence { wafers, final_test }
 }
 
-data TestRow is csv.Csv { good: u32, failed: u32 }
-
-spec fn says(rows: [TestRow], counts: FinalTest) -> Bool {
-  rows == [TestRow { good: counts.good, failed: counts.failed }]
-}
-
-// A second row could be a total or a retest, so adding rows up might count a part twice.
-fn read_final_test(source: Source) -> FinalTest {
-  claim if succeeds and rows_in<TestRow>(source) returns rows { says(rows, result) }
-
-  var reader = open(source)
-  row = next_row<TestRow>(source, edit reader)
-    else fail Rejection { reason: "{source.name}: it has no counts" }
-  if next_row<TestRow>(source, edit reader) is not none {
-    fail Rejection { reason: "{source.name}: it has more than one row" }
-  }
-
-  // `rows_in` makes the same two calls, and so ends with this one row.
-  prove if rows_in<TestRow>(source) returns _ {
-    rows_in<TestRow>.given(source).after(0).rows.is_empty()
-  }
-
-  prove if rows_in<TestRow>(source) returns _ {
-    rows_in<TestRow>.given(source).after(1).rows == [row]
-  }
-
-  prove if rows_in<TestRow>(source) returns _ { rows_in<TestRow>.given(source).passes() == 1 }
-  FinalTest { good: row.good, failed: row.failed }
+// Of several wafers that have one problem, a rejection names the same one in any order of the rows.
+fn first_of(earlier: Text?, name: Str) -> Text {
+  if earlier is some(kept) and (kept.size, kept[..]) <= (name.size, name) { kept } else { name }
 }
 
 // What the claims mean by a file's rows. Only they call this, since the list could take gigabytes.

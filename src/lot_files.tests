@@ -36,7 +36,7 @@ test "the three kinds of file are lined up" {
   expect lot.wafers[0].scrap is none
   expect lot.wafers[1].scrap == Scrap { step: "etch", cause: :scrapped }
   expect lot.wafers[2].scrap == Scrap { step: "etch", cause: :broken }
-  expect lot.final_test == FinalTest { good: 1, failed: 2 }
+  expect lot.final_test == :by_lot(FinalTest { good: 1, failed: 2 })
 }
 
 fn scrap_after(steps: Str) -> Scrap? {
@@ -85,6 +85,43 @@ test "a malformed file is rejected, with its name" {
   expect reason([one_die], final_test: no_parts + "0,0\n") == "test.csv: it has more than one row"
   expect reason([one_die], final_test: "good,failed\n-1,0\n")
     == "test.csv: good: must be from 0 to 4294967295, on line 2"
+}
+
+const two_wafers = one_die + "W2,0,0,1\n"
+
+fn reason_by_wafer(rows: [Str]) -> Text {
+  reason([two_wafers], final_test: "wafer,good,failed\n" + rows.join("\n"))
+}
+
+test "a final test that has a wafer column is by wafer, even with one row" {
+  expect read_texts(
+    [two_wafers],
+    final_test: "\u{feff}Failed, WAFER ,good\r\n2, W2 ,1\r\n",
+  ).final_test == :by_wafer(Map.of_pairs([("W2", FinalTest { good: 1, failed: 2 })]))
+}
+
+test "a final test by wafer needs rows, each for a different wafer of the lot" {
+  expect reason_by_wafer([]) == "test.csv: it has no counts"
+  expect reason_by_wafer(["w1,0,0"]) == "test.csv: wafer w1 isn't in the lot"
+  expect reason_by_wafer(["Grand total,0,0"]) == "test.csv: wafer Grand total isn't in the lot"
+  expect reason_by_wafer(["W1,0,0", ",0,0"]) == "test.csv: wafer: can't be empty, on line 3"
+  expect reason_by_wafer(["W1,0,0", "W2,0,0", "W1,0,0"])
+    == "test.csv: wafer W1 has more than one row"
+}
+
+test "the order of final test's rows doesn't change its counts or its problem" (
+  drawn: List<(u8, u8)>,
+  seed: u32,
+) {
+  var rows = drawn.map(((wafer, good)) => "W{wafer % 4 + 1},{good},0"), rng = random.new(seed)
+  (maps, header) = (two_wafers + each("", "W3,0,0,1\nW4,0,0,1\n"), "wafer,good,failed\n")
+  before = header + rows.join("\n")
+  rng.shuffle(edit rows)
+  after = header + rows.join("\n")
+  expect reason([maps], final_test: after) == reason([maps], final_test: before)
+  if reason([maps], final_test: after) == "accepted" {
+    expect read_texts([maps], final_test: after) == read_texts([maps], final_test: before)
+  }
 }
 
 test "a file of one line that isn't a map is rejected, even beside a good map" {
@@ -165,7 +202,7 @@ fn read_model(lot: ModelLot) -> Evidence {
 test "a generated lot is read as the model says" (draw: Draw) {
   lot = draw.lot()
   evidence = read_model(lot)
-  expect evidence.final_test == FinalTest { good: u32(lot.good), failed: u32(lot.failed) }
+  expect evidence.final_test == :by_lot(FinalTest { good: u32(lot.good), failed: u32(lot.failed) })
   expect evidence.wafers.map(wafer => wafer.name).join(" ")
     == lot.wafers().map(name => name.label).join(" ")
   for at, name in lot.wafers() {
@@ -207,4 +244,5 @@ test "a map with no dies is found and named, wherever it is" (draw: Draw, pick: 
 test "no bytes cause a panic" (map: List<u8>, traveler: Text, final_test: Text) {
   _ = read_maps([Source { name: "map.csv", content: concat([one_die, map]) }]) catch _ {}
   _ = reason([one_die], no_scrap + traveler, "good,failed\n" + final_test)
+  _ = reason_by_wafer([final_test])
 }

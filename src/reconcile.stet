@@ -9,8 +9,13 @@ pub data Scrap { step: Text, cause: ScrapCause }
 pub data Wafer { name: Text, scrap: Scrap?, dies: List<Die> }
 pub data FinalTest { good: u32, failed: u32 }
 
-// What a lot's three kinds of file say, once they're lined up.
-pub data Evidence { wafers: List<Wafer>, final_test: FinalTest }
+pub type PartsByWafer = Map<Text, FinalTest>
+
+// Final test gives the lot's totals, or else each tested wafer's counts under its name.
+pub type Tested = by_lot(FinalTest) | by_wafer(PartsByWafer)
+
+// What a lot's files say, once they're lined up.
+pub data Evidence { wafers: List<Wafer>, final_test: Tested }
 
 // The maps and the traveler say which dies were scrapped or inked. Final test only says how many
 // met each other fate, so those are allocated among the dies that went to assembly.
@@ -27,8 +32,9 @@ pub data AttributedWafer { wafer: Wafer, fates: List<Fate> } where fates.size ==
 
 pub type FlagReason = too_many_good | too_many_tested
 
-// `allowed` is how many dies were neither scrapped nor inked.
-pub data Flag { reason: FlagReason, allowed: Size, final_test: FinalTest }
+// `allowed` is how many dies were neither scrapped nor inked. The numbers are those of `wafer`, or
+// the whole lot's if that's none.
+pub data Flag { reason: FlagReason, allowed: Size, final_test: FinalTest, wafer: Text? = none }
 
 pub type Verdict = reconciled(List<AttributedWafer>) | flagged(Flag)
 
@@ -49,50 +55,115 @@ spec fn is_traced(wafer: Wafer, fates: [Fate]) -> Bool {
   }
 }
 
-pub fn reconcile(lot: Evidence) -> Verdict uses nothing {
-  spec allowed = parts_allowed(lot.wafers)
-  spec reported = Int(lot.final_test.good) + Int(lot.final_test.failed)
-
-  claim (result is :flagged(_)) == (reported > allowed)
-  claim if result is :flagged(flag) {
-    flag.allowed == allowed
-      and flag.final_test == lot.final_test
-      and (flag.reason == :too_many_good) == (lot.final_test.good > allowed)
+// Every die is still there, and has one fate.
+spec fn keeps_dies(attributed: [AttributedWafer], wafers: [Wafer]) -> Bool {
+  attributed.size == wafers.size and every i in 0..wafers.size {
+    attributed[i].wafer == wafers[i] and is_traced(wafers[i], attributed[i].fates)
   }
+}
 
-  // Every die is still there, and has one fate.
-  claim if result is :reconciled(wafers) {
-    wafers.size == lot.wafers.size and every i in 0..wafers.size {
-      wafers[i].wafer == lot.wafers[i] and is_traced(lot.wafers[i], wafers[i].fates)
+spec fn is_too_many(parts: FinalTest, allowed: Int) -> Bool {
+  Int(parts.good) + Int(parts.failed) > allowed
+}
+
+spec fn explains(flag: Flag, parts: FinalTest, allowed: Int) -> Bool {
+  is_too_many(parts, allowed)
+    and flag.allowed == allowed
+    and flag.final_test == parts
+    and (flag.reason == :too_many_good) == (parts.good > allowed)
+}
+
+spec fn has_parts(wafers: [AttributedWafer], parts: FinalTest, allowed: Int) -> Bool {
+  total(wafers, :good) == parts.good
+    and total(wafers, :failed) == parts.failed
+    and total(wafers, :unexplained) == allowed - parts.good - parts.failed
+}
+
+// A wafer with no row had no parts tested.
+pub spec fn parts_of(wafer: Wafer, rows: PartsByWafer) -> FinalTest {
+  rows.get(wafer.name) else FinalTest { good: 0, failed: 0 }
+}
+
+spec fn fits(wafer: Wafer, rows: PartsByWafer) -> Bool {
+  not is_too_many(parts_of(wafer, rows), parts_allowed([wafer]))
+}
+
+spec fn follows_totals(verdict: Verdict, wafers: [Wafer], totals: FinalTest) -> Bool {
+  allowed = parts_allowed(wafers)
+  match verdict {
+    :flagged(flag) => explains(flag, totals, allowed) and flag.wafer is none
+    :reconciled(shared) => not is_too_many(totals, allowed) and has_parts(shared, totals, allowed)
+  }
+}
+
+// The flag is for the first wafer that doesn't fit. If they all do, each has its own row's parts.
+spec fn follows_rows(verdict: Verdict, wafers: [Wafer], rows: PartsByWafer) -> Bool {
+  match verdict {
+    :flagged(flag) => any at in 0..wafers.size {
+      flag.wafer == wafers[at].name
+        and explains(flag, parts_of(wafers[at], rows), parts_allowed([wafers[at]]))
+        and every i in 0..at { fits(wafers[i], rows) }
+    }
+    :reconciled(shared) => every each in shared {
+      fits(each.wafer, rows)
+        and has_parts([each], parts_of(each.wafer, rows), parts_allowed([each.wafer]))
     }
   }
+}
 
-  claim if result is :reconciled(wafers) {
-    total(wafers, :good) == lot.final_test.good
-      and total(wafers, :failed) == lot.final_test.failed
-      and total(wafers, :unexplained) == allowed - reported
+pub fn reconcile(lot: Evidence) -> Verdict uses nothing {
+  claim if result is :reconciled(wafers) { keeps_dies(wafers, lot.wafers) }
+  claim match lot.final_test {
+    :by_lot(totals) => follows_totals(result, lot.wafers, totals)
+    :by_wafer(rows) => follows_rows(result, lot.wafers, rows)
   }
 
   // The harm: a yield review is never shown more good dies than could have been built.
-  claim if result is :reconciled(wafers) { total(wafers, :good) <= allowed }
+  claim if result is :reconciled(wafers) { total(wafers, :good) <= parts_allowed(lot.wafers) }
 
-  FinalTest { good, failed } = lot.final_test
-  assembled = count_assembled(lot.wafers)
+  match lot.final_test {
+    :by_lot(totals) => share_out(lot.wafers, totals)
+    :by_wafer(rows) => share_out_by_wafer(lot.wafers, rows)
+  }
+}
+
+// Treats each wafer as a lot of its own.
+fn share_out_by_wafer(wafers: [Wafer], rows: PartsByWafer) -> Verdict {
+  claim follows_rows(result, wafers, rows)
+  claim if result is :reconciled(shared) { keeps_dies(shared, wafers) }
+
+  var attributed = List<AttributedWafer>()
+  for at, wafer in wafers {
+    parts = rows.get(wafer.name) else FinalTest { good: 0, failed: 0 }
+    match share_out(wafers[at..at + 1], parts) {
+      :flagged(flag) => return :flagged(Flag { ..flag, wafer: wafer.name })
+      :reconciled(alone) => attributed.extend(alone)
+    }
+  }
+
+  :reconciled(attributed)
+}
+
+// Spreads the parts evenly over the wafers' dies that went to assembly.
+fn share_out(wafers: [Wafer], parts: FinalTest) -> Verdict {
+  claim follows_totals(result, wafers, parts)
+  claim if result is :reconciled(shared) { keeps_dies(shared, wafers) }
+
+  FinalTest { good, failed } = parts
+  assembled = count_assembled(wafers)
   unexplained = Size.of(assembled - good - failed) else {
     reason: FlagReason = if good > assembled { :too_many_good } else { :too_many_tested }
-    return :flagged(Flag { reason, allowed: assembled, final_test: lot.final_test })
+    return :flagged(Flag { reason, allowed: assembled, final_test: parts })
   }
 
   whole = Shares { good, failed, unexplained }
   var left = copy whole, attributed = List<AttributedWafer>()
-  for at, wafer in lot.wafers {
-    invariant left.size() == parts_allowed(lot.wafers[at..])
+  for at, wafer in wafers {
+    invariant left.size() == parts_allowed(wafers[at..])
     invariant total(attributed, :good) + left.good == good
     invariant total(attributed, :failed) + left.failed == failed
     invariant total(attributed, :unexplained) + left.unexplained == unexplained
-    invariant attributed.size == at and every i in 0..at {
-      attributed[i].wafer == lot.wafers[i] and is_traced(lot.wafers[i], attributed[i].fates)
-    }
+    invariant keeps_dies(attributed, wafers[..at])
 
     attributed.push(AttributedWafer { wafer, fates: attribute(wafer, whole, edit left) })
   }

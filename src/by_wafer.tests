@@ -19,6 +19,10 @@ fn maps_of(wafers: [Str]) -> List<TestFile> {
 fn traveler(step: Str = "etch,,") -> TestFile { file("traveler", ["step,scrapped,broken", step]) }
 fn tested(rows: [Text]) -> TestFile { file("final_test", ["wafer,good,failed"] + rows) }
 
+fn totals(good: Int, failed: Int) -> TestFile {
+  file("final_test", ["good,failed", "{good},{failed}"])
+}
+
 fn settle(team: TestTeam, lot: Str, files: [TestFile]) -> Reply {
   expect put_files(team.lead, team.lot(lot), files).status() == 202
   team.settled(lot)
@@ -46,6 +50,7 @@ test "each wafer has its own row's parts, and one with no row had none tested" {
     team = new_team("ann")
     files = maps_of(["W1", "W2", "W10"]) + [traveler(), tested(["W2,1,0", "W1,2,1"])]
     summary = settle(team, "D", files)
+    expect summary.text_at("test_counts") == "by_wafer"
     expect counts_at(summary, "counts") == [12, 3, 0, 3, 1, 5]
     expect counts_at(summary, "wafers.0.counts") == [4, 2, 0, 1, 1, 0]
     expect counts_at(summary, "wafers.1.counts") == [4, 1, 0, 1, 0, 2]
@@ -83,5 +88,20 @@ test "a row for a wafer that isn't in the lot, or a second row, rejects it befor
       == "final_test.csv: wafer TOTAL isn't in the lot"
     expect problem_of(settle(team, "E", others + [tested(["W1,1,0", "W1,1,0"])]))
       == "final_test.csv: wafer W1 has more than one row"
+  })
+}
+
+test "only a reconciled lot says how final test was counted, and the list of lots does too" {
+  with_server(() => {
+    team = new_team("ann")
+    others = maps_of(["W1"]) + [traveler()]
+    expect settle(team, "A", others + [totals(2, 1)]).text_at("test_counts") == "by_lot"
+    expect settle(team, "B", others + [tested(["W1,2,1"])]).text_at("test_counts") == "by_wafer"
+    expect not settle(team, "C", others + [tested(["W1,9,0"])]).contains("test_counts")
+
+    list = team.lead.get("{team.path}/lots")
+    expect list.text_at("lots.0.test_counts") == "by_lot"
+    expect list.text_at("lots.1.test_counts") == "by_wafer"
+    expect not list.json_at("lots.2").contains("test_counts")
   })
 }

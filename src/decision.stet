@@ -1,6 +1,6 @@
 // Works out what's stored for a lot, from its files and nothing else.
 import ./bulk
-import ./lot { Report, Status, WaferSummary }
+import ./lot { Report, Status, TestCounts, WaferSummary }
 import ./lot_files { Sources }
 import ./reconcile { AttributedWafer, Verdict }
 
@@ -65,6 +65,11 @@ pub fn decide(sources: Sources) -> Outcome uses nothing {
       }
   }
 
+  // The harm: a reader takes a wafer's even share for its own counts.
+  claim if result.status is :reconciled(report) and lot_files.read(sources) returns evidence {
+    (report.test_counts is :by_wafer) == (evidence.final_test is :by_wafer(_))
+  }
+
   // The harm: a wafer is credited with another's parts.
   claim if result.status is :reconciled(report)
       and lot_files.read(sources) returns evidence
@@ -86,20 +91,21 @@ pub fn decide(sources: Sources) -> Outcome uses nothing {
     return Outcome { status: :rejected(rejection) }
   }
 
+  test_counts: TestCounts = if evidence.final_test is :by_wafer(_) { :by_wafer } else { :by_lot }
   match reconcile.reconcile(evidence) {
     :flagged(flag) => Outcome { status: :flagged(flag) }
     :reconciled(wafers) => Outcome {
-      status: :reconciled(report_on(wafers)),
+      status: :reconciled(report_on(wafers, test_counts)),
       encoded_wafers: wafers.map(bulk.encode_wafer),
     }
   }
 }
 
-fn report_on(wafers: [AttributedWafer]) -> Report {
+fn report_on(wafers: [AttributedWafer], test_counts: TestCounts) -> Report {
   claim reports_on(result, wafers)
-  claim result.counts == reconcile.count(wafers)
+  claim result.counts == reconcile.count(wafers) and result.test_counts == test_counts
 
-  Report { counts: reconcile.count(wafers), wafers: wafers.map(summarize) }
+  Report { counts: reconcile.count(wafers), wafers: wafers.map(summarize), test_counts }
 }
 
 fn summarize(attributed: AttributedWafer) -> WaferSummary {

@@ -26,7 +26,12 @@ fn LotFiles.fingerprints(self) -> List<Text> {
 }
 
 pub data WaferSummary { wafer: Text, scrap: Scrap?, counts: Counts }
-pub data Report { counts: Counts, wafers: List<WaferSummary> }
+
+// How final test gave its counts. A wafer's are exact only if it's `by_wafer`.
+pub type TestCounts = by_lot | by_wafer
+
+// The default is for the reports that were stored before final test could be by wafer.
+pub data Report { counts: Counts, wafers: List<WaferSummary>, test_counts: TestCounts = :by_lot }
 pub type Status = queued | reconciled(Report) | flagged(Flag) | rejected(Rejection)
 
 // Corrected files may take the place of those that couldn't be reconciled.

@@ -5,7 +5,7 @@ import server/http { Request, SignedIn }
 import server/members { Members }
 import server/verbs { Verbs }
 import ./access
-import ./lot { FileKind, Lot, WaferSummary }
+import ./lot { FileKind, Lot, TestCounts, WaferSummary }
 import ./reconcile { Counts, Flag }
 import ./state { database, State }
 
@@ -20,6 +20,7 @@ pub data Summary {
   lot: Text,
   status: StatusName = :queued,
   counts: Counts? = none,
+  test_counts: TestCounts? = none,
   flag: Flag? = none,
   problem: Text? = none,
   uploaded_at: Moment,
@@ -33,6 +34,8 @@ pub Detail is Json
 // The summary has the stored result, and nothing that belongs to another status.
 spec fn shows(summary: Summary, name: Str, stored: Lot) -> Bool {
   summary.lot == name
+    and summary.test_counts
+      == if stored.status is :reconciled(report) { report.test_counts } else { none }
     and match (stored.status, summary.status, summary.counts, summary.flag, summary.problem) {
       (:queued, :queued, none, none, none) => true
       (:reconciled(report), :reconciled, some(counts), none, none) => counts == report.counts
@@ -48,7 +51,12 @@ fn summarize(name: Str, stored: Lot) -> Summary {
   queued = Summary { lot: name, uploaded_at: stored.uploaded_at, uploaded_by: stored.uploaded_by }
   match stored.status {
     :queued => queued
-    :reconciled(report) => Summary { ..queued, status: :reconciled, counts: report.counts }
+    :reconciled(report) => Summary {
+      ..queued,
+      status: :reconciled,
+      counts: report.counts,
+      test_counts: report.test_counts,
+    }
     :flagged(flag) => Summary { ..queued, status: :flagged, flag }
     :rejected(rejection) => Summary { ..queued, status: :rejected, problem: rejection.reason }
   }

@@ -11,9 +11,10 @@ pub data Outcome { status: Status, encoded_wafers: List<List<u8>> = [] }
 spec fn sums_up(summary: WaferSummary, attributed: AttributedWafer) -> Bool {
   summary.wafer == attributed.wafer.name
     and summary.scrap == attributed.wafer.scrap
-    and summary.counts.started == attributed.wafer.dies.size
+    and summary.counts.started == attributed.wafer.dies.size + attributed.wafer.unmapped
     and summary.counts.good == attributed.fates.count(fate => fate == :good)
-    and summary.counts.scrapped == attributed.fates.count(fate => fate == :scrapped)
+    and summary.counts.scrapped
+      == attributed.fates.count(fate => fate == :scrapped) + attributed.wafer.unmapped
     and summary.counts.inked == attributed.fates.count(fate => fate == :inked)
     and summary.counts.failed == attributed.fates.count(fate => fate == :failed)
     and summary.counts.unexplained == attributed.fates.count(fate => fate == :unexplained)
@@ -55,11 +56,11 @@ pub fn decide(sources: Sources) -> Outcome uses nothing {
     records(result, reconcile.reconcile(evidence))
   }
 
-  // The harm: the summary shows a yield that final test didn't report, or dies that the maps don't
+  // The harm: the summary shows a yield that final test didn't report, or dies that the files don't
   // have.
   claim if result.status is :reconciled(report) {
     lot_files.read(sources) returns evidence
-      and report.counts.started == evidence.wafers.sum(wafer => wafer.dies.size)
+      and report.counts.started == evidence.wafers.sum(wafer => wafer.dies.size + wafer.unmapped)
       and if evidence.final_test is :by_lot(totals) {
         report.counts.good == totals.good and report.counts.failed == totals.failed
       }

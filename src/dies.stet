@@ -13,7 +13,7 @@ import ./lot { Lot, Report, WaferSummary }
 import ./reconcile { AttributedWafer, Die, Fate }
 import ./state { database, State }
 
-// The largest lot has some three million dies, which may all be on one wafer.
+// The largest lot has five million dies, which may all be on one wafer.
 pub fn add_routes(edit router: http.Router<Text>) {
   router.with(http.Options { cpu: 10s }, group => {
     group.read("GET /teams/:team/lots/:name/wafers/:wafer", show_wafer)
@@ -64,7 +64,7 @@ fn encoded_wafer(state: State, viewer: Viewer, name: Str, upload_id: Str, at: Si
 
 type PageSize = Int where 1 <= it <= 10_000
 data Wanted is http.Query { from: Size = 0, limit: PageSize = 1_000 }
-data DieView { x: Int, y: Int, bin: Int, fate: Fate, basis: Text }
+data DieView { x: i16?, y: i16?, bin: u16?, fate: Fate, basis: Text }
 data WaferView is Json { summary: format.Flat<WaferSummary>, dies: List<DieView>, next: Int? }
 
 fn show_wafer(
@@ -81,20 +81,24 @@ fn show_wafer(
   page_of(wafers[at], read_wafer(caller, request, team, name, found.upload_id, at), wanted)
 }
 
-spec fn shows(view: DieView, die: Die, fate: Fate) -> Bool {
-  view.x == die.x
-    and view.y == die.y
-    and view.bin == die.bin
-    and view.fate == fate
-    and view.basis == if fate is :scrapped | :inked { "traced" } else { "allocated" }
+// The unmapped dies come last, and have no place or bin.
+spec fn shows(view: DieView, attributed: AttributedWafer, at: Int) -> Bool {
+  view.basis == (if view.fate is :scrapped | :inked { "traced" } else { "allocated" })
+    and if attributed.wafer.dies.get(at) is some(die) {
+      view.x == die.x
+        and view.y == die.y
+        and view.bin == die.bin
+        and view.fate == attributed.fates[at]
+    } else {
+      view.x is none and view.y is none and view.bin is none and view.fate is :scrapped
+    }
 }
 
 fn page_of(summary: WaferSummary, attributed: AttributedWafer, wanted: Wanted) -> WaferView {
-  spec left = max(attributed.fates.size - wanted.from, 0)
+  spec left = max(attributed.fates.size + attributed.wafer.unmapped - wanted.from, 0)
   claim result.summary.value == summary
-  claim result.dies.size == min(wanted.limit, left) and every i in 0..result.dies.size {
-    shows(result.dies[i], attributed.wafer.dies[wanted.from + i], attributed.fates[wanted.from + i])
-  }
+  claim result.dies.size == min(wanted.limit, left)
+    and every i in 0..result.dies.size { shows(result.dies[i], attributed, wanted.from + i) }
 
   // The harm: someone who follows `next` misses a die, or sees one twice.
   claim if result.next is some(next) {
@@ -103,12 +107,12 @@ fn page_of(summary: WaferSummary, attributed: AttributedWafer, wanted: Wanted) -
     result.dies.size == left
   }
 
-  size = attributed.fates.size
+  size = attributed.wafer.started()
   end = min(wanted.from + wanted.limit, size)
   var dies = List<DieView>()
   for at in wanted.from..end {
-    (die, fate) = (attributed.wafer.dies[at], attributed.fates[at])
-    dies.push(DieView { x: die.x, y: die.y, bin: die.bin, fate, basis: fate.basis })
+    (die, fate) = (attributed.wafer.dies.get(at), attributed.fate_at(at))
+    dies.push(DieView { x: die?.x, y: die?.y, bin: die?.bin, fate, basis: fate.basis })
   }
 
   WaferView {
@@ -148,7 +152,7 @@ fn download(caller: SignedIn<Text>, edit out: http.Stream, request: Request, tea
     sheet.write_row(header)
     for wafer_at in 0..wafer_count {
       attributed = read_wafer(caller, request, team, name, found.upload_id, wafer_at)
-      for at in 0..attributed.fates.size {
+      for at in 0..attributed.wafer.started() {
         write_die(edit sheet, name, attributed, at)
         if at % rows_per_batch == 0 { to.add(sheet.take_text()) }
       }
@@ -159,14 +163,19 @@ fn download(caller: SignedIn<Text>, edit out: http.Stream, request: Request, tea
 }
 
 fn write_die(edit sheet: csv.Writer, lot_name: Str, attributed: AttributedWafer, at: Size) {
-  (wafer, fate) = (attributed.wafer, attributed.fates[at])
-  die = wafer.dies[at]
+  (wafer, fate) = (attributed.wafer, attributed.fate_at(at))
+  (x, y, bin) = if wafer.dies.get(at) is some(die) {
+    ("{die.x}", "{die.y}", "{die.bin}")
+  } else {
+    ("", "", "")
+  }
+
   sheet.write_row([
     lot_name,
     wafer.name,
-    "{die.x}",
-    "{die.y}",
-    "{die.bin}",
+    x,
+    y,
+    bin,
     fate.name,
     fate.basis,
     wafer.scrap?.step else "",

@@ -1,4 +1,5 @@
 import server/scenarios { TestClient, becomes_true, close, kill, start, wait, write }
+import ./reconcile { Die, Scrap, Wafer }
 import ./helpers { maps, new_team, put_form, put_lot, traveler, with_server }
 
 with scenarios
@@ -82,6 +83,20 @@ test "a wafer's dies are shown a page at a time" {
     expect team.lead.get(team.lot("A1/wafers/W3?from=99")).int_at("dies.size") == 0
     expect team.lead.get(team.lot("A1/wafers/W4")).status() == 404
   })
+}
+
+test "a wafer's unmapped dies follow its mapped ones, with no place or bin" {
+  scrap = Scrap { step: "etch", cause: :broken }
+  wafer = Wafer { name: "W1", scrap, dies: [Die { x: 1, y: 2, bin: 7, is_bad: true }], unmapped: 2 }
+  attributed = AttributedWafer { wafer, fates: [:scrapped] }
+  summary = WaferSummary { wafer: "W1", scrap, counts: reconcile.count([attributed]) }
+  page = page_of(summary, attributed, Wanted { limit: 2 })
+  expect page.dies.map(die => die.bin) == [7, none] and page.next == 2
+
+  var sheet = csv.Writer.for_people(',', formats)
+  for at in 0..2 { write_die(edit sheet, "A1", attributed, at) }
+  expect sheet.take_text().lines()
+    == ["A1,W1,1,2,7,scrapped,traced,etch,broken", "A1,W1,,,,scrapped,traced,etch,broken"]
 }
 
 test "a flagged lot has no attribution" {

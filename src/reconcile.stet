@@ -6,7 +6,14 @@ pub data Die { x: i16, y: i16, bin: u16, is_bad: Bool }
 
 pub type ScrapCause = scrapped | broken
 pub data Scrap { step: Text, cause: ScrapCause }
-pub data Wafer { name: Text, scrap: Scrap?, dies: List<Die> }
+
+// `unmapped` is how many more dies a lost wafer started with than its maps have. A short start list
+// can stand for millions of those, so they're never kept one by one.
+pub data Wafer { name: Text, scrap: Scrap?, dies: List<Die>, unmapped: u32 = 0 }
+  where unmapped == 0 or scrap is not none
+
+pub fn Wafer.started(self) -> Int { @dies.size + @unmapped }
+
 pub data FinalTest { good: u32, failed: u32 }
 
 pub type PartsByWafer = Map<Text, FinalTest>
@@ -27,8 +34,10 @@ pub table Fate | basis: Str {
   unexplained  | "allocated"
 }
 
-// `fates[i]` is what became of `wafer.dies[i]`.
+// `fates[i]` is what became of `wafer.dies[i]`. Its unmapped dies follow those, and were scrapped.
 pub data AttributedWafer { wafer: Wafer, fates: List<Fate> } where fates.size == wafer.dies.size
+
+pub fn AttributedWafer.fate_at(self, at: Size) -> Fate { @fates.get(at) else :scrapped }
 
 pub type FlagReason = too_many_good | too_many_tested
 
@@ -44,7 +53,10 @@ spec fn parts_allowed(wafers: [Wafer]) -> Int {
 }
 
 spec fn total(wafers: [AttributedWafer], wanted: Fate) -> Int {
-  wafers.sum(wafer => wafer.fates.count(fate => fate == wanted))
+  wafers.sum(each => {
+    each.fates.count(fate => fate == wanted)
+      + if wanted is :scrapped { each.wafer.unmapped } else { 0 }
+  })
 }
 
 // A scrapped wafer's dies are all scrapped. Any other die is inked just if its map marked it bad.
@@ -248,7 +260,7 @@ pub data Counts {
 } where started == good + scrapped + inked + failed + unexplained
 
 pub fn count(wafers: [AttributedWafer]) -> Counts {
-  claim result.started == wafers.sum(each => each.wafer.dies.size)
+  claim result.started == wafers.sum(each => each.wafer.dies.size + each.wafer.unmapped)
   claim result.good == total(wafers, :good)
   claim result.scrapped == total(wafers, :scrapped)
   claim result.inked == total(wafers, :inked)
@@ -256,9 +268,9 @@ pub fn count(wafers: [AttributedWafer]) -> Counts {
   claim result.unexplained == total(wafers, :unexplained)
 
   Counts {
-    started: wafers.sum(each => each.wafer.dies.size),
+    started: wafers.sum(each => each.wafer.started()),
     good: count_fate(wafers, :good),
-    scrapped: count_fate(wafers, :scrapped),
+    scrapped: count_fate(wafers, :scrapped) + wafers.sum(each => Int(each.wafer.unmapped)),
     inked: count_fate(wafers, :inked),
     failed: count_fate(wafers, :failed),
     unexplained: count_fate(wafers, :unexplained),
@@ -271,7 +283,7 @@ fn count_fate(wafers: [AttributedWafer], wanted: Fate) -> Size {
 
 // The counts are tested against their `where` as they're built. This shows that they always pass.
 pub proof fn every_die_is_counted_once(wafers: [AttributedWafer]) {
-  claim wafers.sum(each => each.wafer.dies.size)
+  claim wafers.sum(each => each.wafer.dies.size + each.wafer.unmapped)
     == total(wafers, :good)
       + total(wafers, :scrapped)
       + total(wafers, :inked)

@@ -43,6 +43,13 @@ test "a lot with nothing left to test is reconciled" {
   expect count(attributed(small_lot()[1..2], 0, 0)) == Counts { started: 4, scrapped: 4 }
 }
 
+test "a lost wafer's unmapped dies are scrapped, and take no room" {
+  lost = Wafer { ..small_lot()[1], unmapped: 4_000_000 }
+  wafers = attributed([small_lot()[0], lost], good: 3, failed: 0)
+  expect count(wafers) == Counts { started: 4_000_008, good: 3, scrapped: 4_000_004, inked: 1 }
+  expect wafers[1].fates.size == 4
+}
+
 test "wafers that are alike get nearly equal shares" (good: u8, failed: u8) {
   wafers = attributed(List.filled(5, wafer_of(".".repeat(110))), good, failed)
   lot = count(wafers)

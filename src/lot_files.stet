@@ -1,5 +1,5 @@
 // Reads a lot's CSV files and lines them up. README.md describes their columns.
-part final_test, traveler, wafer_maps
+part final_test, start_list, traveler, wafer_maps
 
 import csv
 import ./reconcile { Die, Evidence, FinalTest, PartsByWafer, Scrap, ScrapCause, Tested, Wafer }
@@ -20,12 +20,12 @@ fn is_name(text: Str) -> Bool {
 }
 
 pub data Source { name: Text, content: List<u8> }
-pub data Sources { maps: List<Source>, traveler: Source, final_test: Source }
+pub data Sources { maps: List<Source>, traveler: Source, final_test: Source, starts: Source? }
 
 // Why the files can't be reconciled, in words for whoever uploaded them.
 pub data Rejection { reason: Text }
 
-// The result doesn't depend on the order of the maps, or of their rows.
+// The result doesn't depend on the order of the maps, or of any rows but the traveler's.
 pub fn read(sources: Sources) -> Evidence uses nothing {
   claim if succeeds { next_row never failed }
   claim if succeeds and map_rows(sources.maps) returns rows {
@@ -39,6 +39,12 @@ pub fn read(sources: Sources) -> Evidence uses nothing {
   claim if succeeds {
     reports(sources.final_test, result.final_test, result.wafers)
   }
+
+  claim if succeeds and sources.starts is some(list) and rows_in<StartRow>(list) returns rows {
+    has_each_start_once(result.wafers, rows)
+  }
+
+  claim if succeeds and sources.starts is none { result.wafers.all(wafer => wafer.unmapped == 0) }
 
   // The harm: no file is passed over as a map with no dies, when it isn't a map at all.
   claim if succeeds { sources.maps.all(is_map) }
@@ -59,8 +65,11 @@ pub fn read(sources: Sources) -> Evidence uses nothing {
     }
   }
 
-  var wafers = read_maps(sources.maps)
-  apply_traveler(sources.traveler, edit wafers)
+  starts = sources.starts.map(read_starts)
+  var wafers = read_maps(sources.maps, starts?.keys() else [])
+  absence = if starts is none { "has no map" } else { "isn't in the start list" }
+  apply_traveler(sources.traveler, absence, edit wafers)
+  if starts is some(listed) { apply_starts(listed, edit wafers) }
   final_test = read_final_test(sources.final_test, wafers)
   Evidence { wafers, final_test }
 }

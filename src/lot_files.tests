@@ -7,16 +7,27 @@ const no_parts = "good,failed\n0,0\n"
 
 fn source(name: Str, text: Str) -> Source { Source { name, content: copy text.bytes } }
 
-fn read_texts(maps: [Str], traveler: Str = no_scrap, final_test: Str = no_parts) -> Evidence {
+fn read_texts(
+  maps: [Str],
+  traveler: Str = no_scrap,
+  final_test: Str = no_parts,
+  starts: Str? = none,
+) -> Evidence {
   read(Sources {
     maps: maps.map(map => source("map.csv", map)),
     traveler: source("traveler.csv", traveler),
     final_test: source("test.csv", final_test),
+    starts: starts.map(list => source("starts.csv", list)),
   })
 }
 
-fn reason(maps: [Str], traveler: Str = no_scrap, final_test: Str = no_parts) -> Text {
-  _ = read_texts(maps, traveler, final_test) catch e { return e.reason }
+fn reason(
+  maps: [Str],
+  traveler: Str = no_scrap,
+  final_test: Str = no_parts,
+  starts: Str? = none,
+) -> Text {
+  _ = read_texts(maps, traveler, final_test, starts) catch e { return e.reason }
   "accepted"
 }
 
@@ -122,6 +133,62 @@ test "the order of final test's rows doesn't change its counts or its problem" (
   if reason([maps], final_test: after) == "accepted" {
     expect read_texts([maps], final_test: after) == read_texts([maps], final_test: before)
   }
+}
+
+fn reason_with_list(rows: [Text], maps: [Str] = [two_wafers], lost: Str = "") -> Text {
+  reason(maps, "step,scrapped,broken\netch,{lost},\n", starts: "wafer,dies\n" + rows.join("\n"))
+}
+
+test "a start list adds the dies that a lost wafer's maps don't have" {
+  lot = read_texts(
+    [two_wafers],
+    "step,scrapped,broken\netch,W10 W0,W2\n",
+    "wafer,good,failed\nW10,0,0\n",
+    "\u{feff}Dies, WAFER ,note\r\n5, W10 ,\r\n\r\n3,W2,\r\n1,W1,\r\n1,W0,\r\n",
+  )
+
+  expect lot.wafers.map(wafer => "{wafer.name} {wafer.dies.size}+{wafer.unmapped}")
+    == ["W0 0+1", "W1 1+0", "W2 1+2", "W10 0+5"]
+}
+
+test "a start list has to agree with the maps and the traveler" {
+  expect reason_with_list(["W1,1", "W2,1"], lost: each("", "W2")) == "accepted"
+  expect reason_with_list(["W1,1"], lost: each("", "W2"))
+    == "wafer W2 has a map, but isn't in the start list"
+  expect reason_with_list(["W1,1", "W2,1"], lost: "W3")
+    == "traveler.csv: wafer W3 is scrapped at etch, but isn't in the start list"
+  expect reason_with_list(["W1,1", "W2,1", "W3,9"], lost: "W2")
+    == "wafer W3 started with 9 dies, but has no map"
+  expect reason_with_list(["W1,1"], ["wafer,x,y,bin\n"], lost: "W1") == "map.csv: it has no dies"
+}
+
+test "a start list has 1 to 200 wafers, with 1 to 5,000,000 dies each and in all" {
+  names = List.filled_by(201, n => "W{n}")
+  (rows, lost) = (names.map(name => "{name},25000"), names[..200].join(" "))
+  expect reason_with_list(rows[..200], [], lost) == "accepted"
+  expect reason_with_list(["W0,5000000"], [], "W0") == "accepted"
+  expect reason_with_list([]) == "starts.csv: it has no wafers"
+  expect reason_with_list(rows, [], lost) == "starts.csv: it has more than 200 wafers"
+  expect reason_with_list(rows[..200] + ["W7,1"], [], lost)
+    == "starts.csv: wafer W7 has more than one row"
+  expect reason_with_list(["W0,25001"] + rows[1..200], [], lost)
+    == "starts.csv: it has more than 5000000 dies in all"
+
+  for dies in ["0", "-1", "1.5", "", "5000001", "4294967297", "9223372036854775807"] {
+    expect reason_with_list(["W0,{dies}"], [], "W0").starts_with("starts.csv: dies: ")
+  }
+
+  expect reason_with_list(["=W0,1"], [], "=W0").starts_with("starts.csv: wafer: ")
+}
+
+test "the order of a start list's rows doesn't change its problem" (
+  drawn: List<(u8, u8)>,
+  seed: u32,
+) {
+  var rows = drawn.map(((wafer, dies)) => "W{wafer % 5},{dies % 2 + 1}"), rng = random.new(seed)
+  before = reason_with_list(rows)
+  rng.shuffle(edit rows)
+  expect reason_with_list(rows) == before
 }
 
 test "a file of one line that isn't a map is rejected, even beside a good map" {
@@ -238,11 +305,13 @@ test "a map with no dies is found and named, wherever it is" (draw: Draw, pick: 
     maps,
     traveler: source("traveler.csv", lot.traveler()),
     final_test: source("test.csv", lot.final_test()),
+    starts: none,
   }) fails Rejection { reason: "cut short.csv: it has no dies" }
 }
 
-test "no bytes cause a panic" (map: List<u8>, traveler: Text, final_test: Text) {
-  _ = read_maps([Source { name: "map.csv", content: concat([one_die, map]) }]) catch _ {}
+test "no bytes cause a panic" (map: List<u8>, traveler: Text, final_test: Text, starts: Text) {
+  _ = read_maps([Source { name: "map.csv", content: concat([one_die, map]) }], []) catch _ {}
   _ = reason([one_die], no_scrap + traveler, "good,failed\n" + final_test)
   _ = reason_by_wafer([final_test])
+  _ = reason_with_list([starts])
 }

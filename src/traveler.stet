@@ -29,7 +29,9 @@ spec fn follows(wafers: [Wafer], steps: [TravelerRow]) -> Bool {
 
 spec fn has_same_dies(wafers: [Wafer], before: [Wafer]) -> Bool {
   wafers.size == before.size and every i in 0..wafers.size {
-    wafers[i].name == before[i].name and wafers[i].dies == before[i].dies
+    wafers[i].name == before[i].name
+      and wafers[i].dies == before[i].dies
+      and wafers[i].unmapped == before[i].unmapped
   }
 }
 
@@ -41,7 +43,8 @@ spec fn is_index_of(positions: Positions, wafers: [Wafer]) -> Bool {
     and every name, at in positions { 0 <= at < wafers.size and wafers[at].name == name }
 }
 
-fn apply_traveler(traveler: Source, edit wafers: List<Wafer>) {
+// `absence` is what a rejection says of a lost wafer that isn't one of `wafers`.
+fn apply_traveler(traveler: Source, absence: Str, edit wafers: List<Wafer>) {
   proved require names_differ(wafers), every wafer in wafers { wafer.scrap is none }
   claim if succeeds { has_same_dies(wafers, old wafers) }
   claim if succeeds and rows_in<TravelerRow>(traveler) returns steps { follows(wafers, steps) }
@@ -58,7 +61,7 @@ fn apply_traveler(traveler: Source, edit wafers: List<Wafer>) {
 
     spec done += 1
     has_steps = true
-    apply_step(traveler, positions, row, edit wafers)
+    apply_step(traveler, absence, positions, row, edit wafers)
   }
 
   if not has_steps {
@@ -66,7 +69,13 @@ fn apply_traveler(traveler: Source, edit wafers: List<Wafer>) {
   }
 }
 
-fn apply_step(traveler: Source, positions: Positions, row: TravelerRow, edit wafers: List<Wafer>) {
+fn apply_step(
+  traveler: Source,
+  absence: Str,
+  positions: Positions,
+  row: TravelerRow,
+  edit wafers: List<Wafer>,
+) {
   proved require is_index_of(positions, wafers)
   claim if succeeds { has_same_dies(wafers, old wafers) }
   claim if succeeds {
@@ -75,8 +84,8 @@ fn apply_step(traveler: Source, positions: Positions, row: TravelerRow, edit waf
     }
   }
 
-  mark_lost(traveler, positions, row.broken, row.step, :broken, edit wafers)
-  mark_lost(traveler, positions, row.scrapped, row.step, :scrapped, edit wafers)
+  mark_lost(traveler, absence, positions, row.broken, row.step, :broken, edit wafers)
+  mark_lost(traveler, absence, positions, row.scrapped, row.step, :scrapped, edit wafers)
 }
 
 spec fn has_marked(wafers: [Wafer], before: [Wafer], names: [List<u8>], scrap: Scrap) -> Bool {
@@ -95,6 +104,7 @@ spec fn has_marked(wafers: [Wafer], before: [Wafer], names: [List<u8>], scrap: S
 
 fn mark_lost(
   traveler: Source,
+  absence: Str,
   positions: Positions,
   cell: Str,
   step: Str,
@@ -107,7 +117,7 @@ fn mark_lost(
 
   for name in cell.words() {
     at = positions.get(name) else fail Rejection {
-      reason: "{traveler.name}: wafer {name.first_bytes(64)} is {cause.name} at {step}, but has no map",
+      reason: "{traveler.name}: wafer {name.first_bytes(64)} is {cause.name} at {step}, but {absence}",
     }
 
     // A broken wafer is often scrapped at a later step too. It was lost at the first.

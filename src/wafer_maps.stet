@@ -66,7 +66,12 @@ spec fn is_in_order(dies: [Die]) -> Bool {
   }
 }
 
-fn read_maps(maps: [Source]) -> List<Wafer> {
+// Returns the wafers that the maps have, and those of `started` that they don't, with no dies.
+fn read_maps(maps: [Source], started: [Text]) -> List<Wafer> {
+  claim if succeeds {
+    every name in started { has_wafer(result, name) }
+  }
+
   claim if succeeds and map_rows(maps) returns rows { has_each_row_once(result, rows) }
   claim if succeeds { maps.all(is_map) and maps.all(has_dies) }
   claim if succeeds {
@@ -74,7 +79,8 @@ fn read_maps(maps: [Source]) -> List<Wafer> {
       and every wafer in result { wafer.scrap is none and is_in_order(wafer.dies) }
   }
 
-  dies_by_wafer = group_dies(maps)
+  var dies_by_wafer = group_dies(maps)
+  for name in started { _ = dies_by_wafer.get_or_insert(name, []) }
   var wafers = list_wafers(dies_by_wafer)
   sort_each(edit wafers)
   prove every name, _ in dies_by_wafer { has_wafer(wafers, name) }

@@ -123,6 +123,7 @@ fn load(state: State, job: jobs.Job<Ticket>) -> Frozen<Sources>? {
     maps: load_each(state, job, queued, :map),
     traveler: load_each(state, job, queued, :traveler).remove(0),
     final_test: load_each(state, job, queued, :final_test).remove(0),
+    starts: none,
   })
 }
 

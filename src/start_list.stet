@@ -1,0 +1,84 @@
+// Reads how many dies each wafer started with, and checks the maps against that.
+part of lot_files
+
+const max_listed_dies = 5_000_000
+
+type DieCount = u32 where 1 <= it <= max_listed_dies
+data StartRow is csv.Csv { wafer: Name, dies: DieCount }
+
+// How many dies each wafer started with, by its name.
+type Starts = Map<Text, u32>
+
+// The lot has just the list's wafers, each once, and each has as many dies as its row says.
+spec fn has_each_start_once(wafers: [Wafer], rows: [StartRow]) -> Bool {
+  wafers.size == rows.size
+    and every row in rows {
+      any wafer in wafers {
+        wafer.name == row.wafer and wafer.dies.size + wafer.unmapped == row.dies
+      }
+    }
+    and every wafer in wafers { rows.any(row => row.wafer == wafer.name) }
+}
+
+spec fn holds_starts(starts: Starts, rows: [StartRow]) -> Bool {
+  starts.size == rows.size
+    and starts.values().sum() == rows.sum(row => row.dies)
+    and every row in rows { starts.get(row.wafer) == row.dies }
+    and every name, _ in starts { rows.any(row => row.wafer == name) }
+}
+
+fn read_starts(source: Source) -> Starts {
+  claim if succeeds and rows_in<StartRow>(source) returns rows { holds_starts(result, rows) }
+  claim if succeeds {
+    1 <= result.size <= 200 and result.values().sum() <= 5_000_000
+  }
+
+  var reader = open(source), starts = Starts(), repeated: Text? = none
+  while next_row<StartRow>(source, edit reader) is some(row) {
+    if starts.has(row.wafer) {
+      repeated = first_of(repeated, row.wafer)
+    } else if starts.size < max_wafers {
+      starts[row.wafer] = row.dies
+    } else {
+      fail Rejection { reason: "{source.name}: it has more than {max_wafers} wafers" }
+    }
+  }
+
+  if repeated is some(name) {
+    fail Rejection { reason: "{source.name}: wafer {name} has more than one row" }
+  }
+
+  if starts.is_empty() { fail Rejection { reason: "{source.name}: it has no wafers" } }
+  if starts.values().sum(dies => Int(dies)) > max_listed_dies {
+    fail Rejection { reason: "{source.name}: it has more than {max_listed_dies} dies in all" }
+  }
+
+  starts
+}
+
+// Adds each wafer's unmapped dies. Only a lost wafer may have any, so the traveler has to come
+// first.
+fn apply_starts(starts: Starts, edit wafers: List<Wafer>) {
+  claim if succeeds {
+    wafers.size == (old wafers).size and every i in 0..wafers.size {
+      wafers[i] == Wafer { ..(old wafers)[i], unmapped: wafers[i].unmapped }
+        and starts.get(wafers[i].name) is some(started)
+        and wafers[i].dies.size + wafers[i].unmapped == started
+    }
+  }
+
+  for edit wafer in wafers { wafer.unmapped = count_unmapped(wafer, starts) }
+}
+
+fn count_unmapped(wafer: Wafer, starts: Starts) -> u32 {
+  (name, mapped) = (wafer.name, wafer.dies.size)
+  started = starts.get(name)
+    else fail Rejection { reason: "wafer {name} has a map, but isn't in the start list" }
+
+  if mapped > started or (mapped < started and wafer.scrap is none) {
+    found = if mapped == 0 { "has no map" } else { "its maps have {mapped}" }
+    fail Rejection { reason: "wafer {name} started with {started} dies, but {found}" }
+  }
+
+  u32(started - mapped)
+}

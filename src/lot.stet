@@ -4,14 +4,18 @@ import ./bulk
 import ./lot_files { Rejection }
 import ./reconcile { Counts, Flag, Scrap }
 
-pub type FileKind = map | traveler | final_test
+pub type FileKind = map | traveler | final_test | starts
 pub data LotFile { kind: FileKind, name: Text, file: attachments.File }
 
 // In the order that they were sent.
 pub data LotFiles { all: List<LotFile> } where is_complete(all.map(file => file.kind))
 
+// A whole lot can be scrapped before probe, so one that has a start list needs no map.
 pub fn is_complete(kinds: [FileKind]) -> Bool {
-  1 <= kinds.count(kind => kind is :map) <= lot_files.max_wafers
+  (maps, lists) = (kinds.count(kind => kind is :map), kinds.count(kind => kind is :starts))
+  maps + lists >= 1
+    and maps <= lot_files.max_wafers
+    and lists <= 1
     and kinds.count(kind => kind is :traveler) == 1
     and kinds.count(kind => kind is :final_test) == 1
 }

@@ -21,3 +21,11 @@ test "a lot has at most 200 map files" {
   expect is_complete(List.filled(200, FileKind.map) + [:traveler, :final_test])
   expect not is_complete(List.filled(201, FileKind.map) + [:traveler, :final_test])
 }
+
+test "a lot has at most one start list, and needs a map only if it has none" {
+  others: List<FileKind> = [:traveler, :final_test]
+  expect is_complete(List.filled(each(0, 1, 200), FileKind.map) + others + [:starts])
+  expect not is_complete(others)
+  expect not is_complete(others + [:map, :starts, :starts])
+  expect not is_complete([:starts, each(FileKind.traveler, FileKind.final_test)])
+}

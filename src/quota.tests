@@ -19,7 +19,7 @@ fn main() -> u8 {
 
 test "the real quota is 100 GiB, and has room for the files of 20,000 lots" {
   expect uploads.file_limits.max_bytes_per_owner == 107_374_182_400
-  expect uploads.file_limits.max_files_per_owner >= 20_000 * 202
+  expect uploads.file_limits.max_files_per_owner >= 20_000 * 203
 }
 
 test "a team may fill its quota to the last byte, and gets 403 for one more" {

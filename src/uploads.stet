@@ -21,7 +21,7 @@ const max_lots = 20_000
 
 pub const file_limits = attachments.Options {
   max_bytes_per_owner: 100 << 30,
-  max_files_per_owner: max_lots * (lot_files.max_wafers + 2),
+  max_files_per_owner: max_lots * (lot_files.max_wafers + 3),
 }
 
 // A team's other uploads wait with their bodies unread. Otherwise a burst would fill the memory for
@@ -110,7 +110,7 @@ fn kinds_of(form: multipart.Form) -> List<FileKind> {
     )
     kinds.push(
       FileKind.from_name(file.header.field_name) else fail error.bad_request(
-        "A part has to be named map, traveler or final_test.",
+        "A part has to be named map, traveler, final_test or starts.",
         code: "bad_form",
       )
     )
@@ -118,7 +118,7 @@ fn kinds_of(form: multipart.Form) -> List<FileKind> {
 
   error.check(
     lot.is_complete(kinds),
-    "Send 1 to {lot_files.max_wafers} maps, one traveler and one final_test.",
+    "Send one traveler, one final_test, and up to {lot_files.max_wafers} maps, one starts, or both.",
     code: "bad_form",
   )
 

@@ -115,6 +115,7 @@ fn load(state: State, job: jobs.Job<Ticket>) -> Frozen<Sources>? {
         and sources.maps == sources_of(queued.files.all, contents, :map)
         and sources_of(queued.files.all, contents, :traveler).first() == sources.traveler
         and sources_of(queued.files.all, contents, :final_test).first() == sources.final_test
+        and sources_of(queued.files.all, contents, :starts).last() == sources.starts
     }
   }
 
@@ -123,7 +124,7 @@ fn load(state: State, job: jobs.Job<Ticket>) -> Frozen<Sources>? {
     maps: load_each(state, job, queued, :map),
     traveler: load_each(state, job, queued, :traveler).remove(0),
     final_test: load_each(state, job, queued, :final_test).remove(0),
-    starts: none,
+    starts: load_each(state, job, queued, :starts).pop(),
   })
 }
 

@@ -3,12 +3,12 @@ import csv
 import json { Json }
 import server/scenarios { Reply }
 import ./helpers { TestTeam, new_team, put_form, with_server }
-import ./model { Draw, ModelLot, WaferName }
+import ./model { Additions, Draw, ModelFlag, ModelLot, WaferName }
 
 with scenarios
 
 // These are the replies as README.md describes them, and not the server's own types.
-data ShownDie is Json { x: Int, y: Int, bin: Int, fate: Text, basis: Text }
+data ShownDie is Json { x: Int?, y: Int?, bin: Int?, fate: Text, basis: Text }
 data Page is Json { dies: List<ShownDie>, next: Int? }
 
 type PageSize = Int where 1 <= it <= 4
@@ -36,7 +36,16 @@ fn page_through(team: TestTeam, wafer: Str, limit: Int, summary: Str) -> List<Sh
 }
 
 fn check_dies(lot: ModelLot, name: WaferName, shown: [ShownDie]) {
-  expect shown.size == lot.dies_on(name).size
+  expect shown.size == lot.started(name)
+  for die in shown[lot.dies_on(name).size..] {
+    expect die == ShownDie { x: none, y: none, bin: none, fate: "scrapped", basis: "traced" }
+  }
+
+  if not lot.rows.is_empty() {
+    expect shown.count(die => die.fate == "good") == lot.row_of(name).good
+    expect shown.count(die => die.fate == "failed") == lot.row_of(name).failed
+  }
+
   for at, die in lot.dies_on(name) {
     expect shown[at].x == die.x and shown[at].y == die.y and shown[at].bin == die.bin.number
     if lot.traced_fate(die) is some(fate) {
@@ -50,6 +59,7 @@ fn check_dies(lot: ModelLot, name: WaferName, shown: [ShownDie]) {
 
 fn check_reconciled(team: TestTeam, lot: ModelLot, summary: Reply, limit: Int) {
   expect summary.text_at("status") == "reconciled"
+  expect summary.text_at("test_counts") == if lot.rows.is_empty() { "by_lot" } else { "by_wafer" }
   expect summary.int_at("wafers.size") == lot.wafers().size
 
   var all = List<ShownDie>(), rows = List<Text>()
@@ -65,12 +75,13 @@ fn check_reconciled(team: TestTeam, lot: ModelLot, summary: Reply, limit: Int) {
 
     all.extend(dies)
     for die in dies {
-      rows.push("A1,{name.label},{die.x},{die.y},{die.bin},{die.fate},{die.basis},{step},{cause}")
+      place = [die.x, die.y, die.bin].map(cell => cell.map(n => "{n}") else "").join(",")
+      rows.push("A1,{name.label},{place},{die.fate},{die.basis},{step},{cause}")
     }
   }
 
   expect summary.json_at("counts") == counts_of(all)
-  expect summary.int_at("counts.started") == lot.dies.size
+  expect summary.int_at("counts.started") == lot.wafers().sum(name => lot.started(name))
   expect summary.int_at("counts.good") == lot.good and summary.int_at("counts.failed") == lot.failed
   expect team.lead.get("{team.path}/lots").json_at("lots.0.counts") == counts_of(all)
 
@@ -78,12 +89,33 @@ fn check_reconciled(team: TestTeam, lot: ModelLot, summary: Reply, limit: Int) {
   expect sheet[1..].map(row => row.join(",")) == rows
 }
 
-fn check_flagged(team: TestTeam, lot: ModelLot, summary: Reply) {
+fn check_flagged(team: TestTeam, flag: ModelFlag, summary: Reply) {
   expect summary.text_at("status") == "flagged" and not summary.contains("counts")
-  expect summary.int_at("flag.allowed") == lot.allowed()
+  expect summary.int_at("flag.allowed") == flag.allowed
+  expect summary.int_at("flag.final_test.good") == flag.good
+  expect summary.int_at("flag.final_test.failed") == flag.failed
+  expect summary.json_at("flag").contains("wafer") == (flag.wafer is not none)
+  if flag.wafer is some(name) { expect summary.text_at("flag.wafer") == name.label }
   expect summary.text_at("flag.reason")
-    == if lot.good > lot.allowed() { "too_many_good" } else { "too_many_tested" }
+    == if flag.good > flag.allowed { "too_many_good" } else { "too_many_tested" }
   expect team.lead.get(team.lot("A1/dies.csv")).status() == 409
+}
+
+fn check_lot(lot: ModelLot, limit: Int) {
+  (maps, final_test, traveler) = (lot.maps(), lot.final_test(), lot.traveler())
+  start_list = lot.start_list()
+  var parts: List<(Str, Str)> = [("final_test", final_test), ("traveler", traveler)]
+  if maps.get(0) is some(first) { parts.insert(0, ("map", first)) }
+  if maps.get(1) is some(second) { parts.push(("map", second)) }
+  if start_list is some(list) { parts.push(("starts", list)) }
+  with_server(() => {
+    team = new_team("ann")
+    _ = put_form(team.lead, team.lot("A1"), parts)
+
+    summary = team.settled("A1")
+    if lot.flag() is some(flag) { return check_flagged(team, flag, summary) }
+    check_reconciled(team, lot, summary, limit)
+  })
 }
 
 test "the summary, the wafer pages and the download agree with a generated lot's files" (
@@ -91,20 +123,14 @@ test "the summary, the wafer pages and the download agree with a generated lot's
   limit: PageSize,
 ) {
   set_time_limit(2m)
-  lot = draw.lot()
-  (maps, final_test, traveler) = (lot.maps(), lot.final_test(), lot.traveler())
-  var parts: List<(Str, Str)> = [
-    ("map", maps[0]),
-    ("final_test", final_test),
-    ("traveler", traveler),
-  ]
-  if maps.get(1) is some(second) { parts.push(("map", second)) }
-  with_server(() => {
-    team = new_team("ann")
-    _ = put_form(team.lead, team.lot("A1"), parts)
+  check_lot(draw.lot(), limit)
+}
 
-    summary = team.settled("A1")
-    if lot.good + lot.failed > lot.allowed() { return check_flagged(team, lot, summary) }
-    check_reconciled(team, lot, summary, limit)
-  })
+test "they agree with a generated start list and final test by wafer too" (
+  draw: Draw,
+  additions: Additions,
+  limit: PageSize,
+) {
+  set_time_limit(2m)
+  check_lot(draw.lot_with(additions), limit)
 }

@@ -1,5 +1,5 @@
 import random
-import ./model { Draw, ModelLot, WaferName }
+import ./model { Additions, Draw, ModelLot, WaferName }
 
 const one_die = "wafer,x,y,bin\nW1,0,0,1\n"
 const no_scrap = "step,scrapped,broken\netch,,\n"
@@ -263,7 +263,7 @@ test "the order of the maps and their rows doesn't matter" (
 
 fn read_model(lot: ModelLot) -> Evidence {
   maps = lot.maps()
-  read_texts(maps.map(map => map[..]), lot.traveler(), lot.final_test())
+  read_texts(maps.map(map => map[..]), lot.traveler(), lot.final_test(), lot.start_list())
 }
 
 test "a generated lot is read as the model says" (draw: Draw) {
@@ -293,6 +293,24 @@ test "a lost wafer that has no map is found, wherever it is" (draw: Draw, pick: 
   edit step = lot.steps[Int(pick) % lot.steps.size]
   if each(false, true) { step.broken = [unmapped] } else { step.scrapped = [unmapped] }
   expect read_model(lot) fails e and e.reason.ends_with("but has no map")
+}
+
+test "a wafer whose row in the start list is wrong is named, wherever it is" (
+  draw: Draw,
+  additions: Additions,
+  pick: u8,
+) {
+  var lot = draw.lot_with(additions)
+  if lot.starts.size < 2 { return }
+  name = lot.wafers()[Int(pick) % lot.starts.size]
+  (mapped, is_lost) = (lot.dies_on(name).size, lot.loss_of(name) is not none)
+  dies = mapped + each(-mapped, -1, 1)
+  if dies > 0 { lot.starts[name] = dies } else { _ = lot.starts.swap_remove(name) }
+  if is_lost and dies > mapped {
+    _ = read_model(lot)
+  } else {
+    expect read_model(lot) fails e and e.reason.contains("wafer {name.label} ")
+  }
 }
 
 test "a map with no dies is found and named, wherever it is" (draw: Draw, pick: u8) {

@@ -28,8 +28,19 @@ type FewSteps = List<ModelStep> where it.size <= 3
 // What a test draws. Random files would nearly all be rejected or flagged, so `lot` tidies it.
 pub data Draw { first: ModelDie, dies: FewDies, steps: FewSteps, cut: u8, good: u8, failed: u8 }
 
-// The first `cut` dies are in one map file, and the rest in another.
-pub data ModelLot { dies: List<ModelDie>, cut: Int, steps: List<ModelStep>, good: Int, failed: Int }
+pub data ModelRow { wafer: WaferName, good: Int, failed: Int }
+
+// The first `cut` dies are in one map file, and the rest in another. If there are `rows`, final
+// test is by wafer, and `good` and `failed` are their sums.
+pub data ModelLot {
+  dies: List<ModelDie>,
+  cut: Int,
+  steps: List<ModelStep>,
+  good: Int,
+  failed: Int,
+  starts: Map<WaferName, Int> = Map(),
+  rows: List<ModelRow> = [],
+}
 
 // Returns a lot that can be lined up. Its final test reports at most one part too many.
 pub fn Draw.lot(self) -> ModelLot {
@@ -50,10 +61,42 @@ pub fn Draw.lot(self) -> ModelLot {
   lot
 }
 
+// What a test draws to give a lot a start list, a final test by wafer, or both.
+pub data Additions { list: DrawnList?, rows: FewRows, may_overflow: Bool }
+
+// `unmapped` has a wafer once for each die that its maps lack.
+data DrawnList { unmapped: List<WaferName> where it.size <= 8, has_maps: Bool }
+data DrawnRow { wafer: WaferName, good: u8, failed: u8 }
+type FewRows = List<DrawnRow> where it.size <= 5
+
+// Returns a lot that can be lined up. Any of its rows reports at most one part too many.
+pub fn Draw.lot_with(self, additions: Additions) -> ModelLot {
+  var lot = @lot()
+  if additions.list is some(list) {
+    unmapped = if list.has_maps { list.unmapped } else { [@first.wafer] + list.unmapped }
+    if not list.has_maps { lot = ModelLot { ..lot, dies: [], cut: 0, steps: [] } }
+    for name in lot.dies.map(die => die.wafer) + unmapped { lot.starts.get_or_insert(name, 0) += 1 }
+    for name in unmapped { lot.steps.push(ModelStep { scrapped: [name], broken: [] }) }
+    lot.good = Int(@good) % (lot.allowed() + 2)
+    lot.failed = Int(@failed) % (lot.allowed() + 2 - lot.good)
+  }
+
+  for DrawnRow { wafer, good, failed } in additions.rows {
+    if not lot.wafers().has(wafer) or lot.rows.any(row => row.wafer == wafer) { continue }
+    bound = lot.allowed_on(wafer) + if additions.may_overflow { 2 } else { 1 }
+    passed = Int(good) % bound
+    lot.rows.push(ModelRow { wafer, good: passed, failed: Int(failed) % (bound - passed) })
+    (lot.good, lot.failed) = (lot.rows.sum(row => row.good), lot.rows.sum(row => row.failed))
+  }
+
+  lot
+}
+
 fn ModelDie.place(self) -> (WaferName, Int, Int) { (@wafer, @x, @y) }
 
 // A map with no dies would reject the lot, so there's just one if `cut` is 0.
 pub fn ModelLot.maps(self) -> List<Text> {
+  if @dies.is_empty() { return [] }
   if @cut == 0 { [map_of(@dies)] } else { [map_of(@dies[..@cut]), map_of(@dies[@cut..])] }
 }
 
@@ -73,11 +116,19 @@ pub fn ModelLot.traveler(self) -> Text {
 
 fn spaced(names: [WaferName]) -> Text { names.map(name => name.label).join(" ") }
 
-pub fn ModelLot.final_test(self) -> Text { "good,failed\n{@good},{@failed}\n" }
-
-pub fn ModelLot.wafers(self) -> List<WaferName> {
-  WaferName.all.filter(name => @dies.any(die => die.wafer == name))
+pub fn ModelLot.final_test(self) -> Text {
+  if @rows.is_empty() { return "good,failed\n{@good},{@failed}\n" }
+  "wafer,good,failed\n" + @rows.map(row => "{row.wafer.label},{row.good},{row.failed}\n").join("")
 }
+
+pub fn ModelLot.start_list(self) -> Text? {
+  if @starts.is_empty() { return none }
+  "wafer,dies\n" + @starts.map((name, dies) => "{name.label},{dies}\n").join("")
+}
+
+pub fn ModelLot.wafers(self) -> List<WaferName> { WaferName.all.filter(name => @started(name) > 0) }
+
+pub fn ModelLot.started(self, name: WaferName) -> Int { @starts.get(name) else @dies_on(name).size }
 
 pub fn ModelLot.dies_on(self, name: WaferName) -> List<ModelDie> {
   @dies.filter(die => die.wafer == name).sorted_by(die => (die.y, die.x))
@@ -96,3 +147,27 @@ pub fn ModelLot.traced_fate(self, die: ModelDie) -> Text? {
 }
 
 pub fn ModelLot.allowed(self) -> Int { @dies.count(die => @traced_fate(die) is none) }
+
+pub fn ModelLot.allowed_on(self, name: WaferName) -> Int {
+  @dies_on(name).count(die => @traced_fate(die) is none)
+}
+
+pub fn ModelLot.row_of(self, wafer: WaferName) -> ModelRow {
+  @rows.first_where(row => row.wafer == wafer) else ModelRow { wafer, good: 0, failed: 0 }
+}
+
+pub data ModelFlag { wafer: WaferName?, allowed: Int, good: Int, failed: Int }
+
+pub fn ModelLot.flag(self) -> ModelFlag? {
+  var candidates: List<ModelFlag> = [
+    ModelFlag { wafer: none, allowed: @allowed(), good: @good, failed: @failed },
+  ]
+  if not @rows.is_empty() {
+    candidates = @wafers().map(wafer => {
+      ModelRow { good, failed, .. } = @row_of(wafer)
+      ModelFlag { wafer, allowed: @allowed_on(wafer), good, failed }
+    })
+  }
+
+  candidates.first_where(flag => flag.good + flag.failed > flag.allowed)
+}

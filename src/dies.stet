@@ -152,13 +152,19 @@ fn download(caller: SignedIn<Text>, edit out: http.Stream, request: Request, tea
     sheet.write_row(header)
     for wafer_at in 0..wafer_count {
       attributed = read_wafer(caller, request, team, name, found.upload_id, wafer_at)
-      for at in 0..attributed.wafer.started() {
+      for at in 0..attributed.fates.size {
         write_die(edit sheet, name, attributed, at)
         if at % rows_per_batch == 0 { to.add(sheet.take_text()) }
       }
-    }
 
-    to.add(sheet.take_text())
+      to.add(sheet.take_text())
+      if attributed.wafer.unmapped == 0 { continue }
+
+      // The unmapped dies' rows are all alike. Formatting millions would keep others from the core.
+      write_die(edit sheet, name, attributed, attributed.fates.size)
+      unmapped_row = sheet.take_text()
+      for _ in 0..attributed.wafer.unmapped { to.add(unmapped_row) }
+    }
   })) else fail error.new(429, "You have too many downloads under way.", code: "too_many")
 }
 

@@ -106,7 +106,14 @@ fn report_on(wafers: [AttributedWafer], test_counts: TestCounts) -> Report {
   claim reports_on(result, wafers)
   claim result.counts == reconcile.count(wafers) and result.test_counts == test_counts
 
-  Report { counts: reconcile.count(wafers), wafers: wafers.map(summarize), test_counts }
+  (counts, summaries) = (reconcile.count(wafers), wafers.map(summarize))
+  prove counts.started == summaries.sum(wafer => wafer.counts.started)
+  prove counts.good == summaries.sum(wafer => wafer.counts.good)
+  prove counts.scrapped == summaries.sum(wafer => wafer.counts.scrapped)
+  prove counts.inked == summaries.sum(wafer => wafer.counts.inked)
+  prove counts.failed == summaries.sum(wafer => wafer.counts.failed)
+  prove counts.unexplained == summaries.sum(wafer => wafer.counts.unexplained)
+  Report { counts, wafers: summaries, test_counts }
 }
 
 fn summarize(attributed: AttributedWafer) -> WaferSummary {

@@ -80,7 +80,17 @@ fn read_wafer_parts(source: Source, wafers: [Wafer]) -> PartsByWafer {
   names = Set.of(wafers.map(wafer => wafer.name))
   var reader = open(source), parts = PartsByWafer()
   var stray: Text? = none, repeated: Text? = none
+  spec var done = 0
   while next_row<WaferTestRow>(source, edit reader) is some(row) {
+    invariant done >= 0
+    invariant if rows_in<WaferTestRow>(source) returns _ {
+      identical(reader, rows_in<WaferTestRow>.given(source).after(done).reader)
+        and if stray is none and repeated is none {
+          says_by_wafer(rows_in<WaferTestRow>.given(source).after(done).rows, parts)
+        }
+    }
+
+    spec done += 1
     if not names.has(row.wafer) {
       stray = first_of(stray, row.wafer.first_bytes(64))
     } else if parts.has(row.wafer) {

@@ -11,7 +11,7 @@ type Starts = Map<Text, u32>
 
 // The lot has just the list's wafers, each once, and each has as many dies as its row says.
 spec fn has_each_start_once(wafers: [Wafer], rows: [StartRow]) -> Bool {
-  wafers.size == rows.size
+  rows.all_distinct(row => row.wafer)
     and every row in rows {
       any wafer in wafers {
         wafer.name == row.wafer and wafer.dies.size + wafer.unmapped == row.dies
@@ -21,8 +21,7 @@ spec fn has_each_start_once(wafers: [Wafer], rows: [StartRow]) -> Bool {
 }
 
 spec fn holds_starts(starts: Starts, rows: [StartRow]) -> Bool {
-  starts.size == rows.size
-    and starts.values().sum() == rows.sum(row => row.dies)
+  rows.all_distinct(row => row.wafer)
     and every row in rows { starts.get(row.wafer) == row.dies }
     and every name, _ in starts { rows.any(row => row.wafer == name) }
 }
@@ -34,7 +33,17 @@ fn read_starts(source: Source) -> Starts {
   }
 
   var reader = open(source), starts = Starts(), repeated: Text? = none
+  spec var done = 0
   while next_row<StartRow>(source, edit reader) is some(row) {
+    invariant done >= 0
+    invariant if rows_in<StartRow>(source) returns _ {
+      identical(reader, rows_in<StartRow>.given(source).after(done).reader)
+        and if repeated is none {
+          holds_starts(starts, rows_in<StartRow>.given(source).after(done).rows)
+        }
+    }
+
+    spec done += 1
     if starts.has(row.wafer) {
       repeated = first_of(repeated, row.wafer)
     } else if starts.size < max_wafers {

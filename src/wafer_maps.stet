@@ -80,7 +80,7 @@ fn read_maps(maps: [Source], started: [Text]) -> List<Wafer> {
   }
 
   var dies_by_wafer = group_dies(maps)
-  for name in started { _ = dies_by_wafer.get_or_insert(name, []) }
+  add_wafers(started, edit dies_by_wafer)
   var wafers = list_wafers(dies_by_wafer)
   sort_each(edit wafers)
   prove every name, _ in dies_by_wafer { has_wafer(wafers, name) }
@@ -169,6 +169,14 @@ fn add_die(row: MapRow, edit groups: DiesByWafer) {
   groups.get_or_insert(row.wafer, []).push(row.die())
   if groups.size > max_wafers {
     fail Rejection { reason: "the maps have more than {max_wafers} wafers" }
+  }
+}
+
+fn add_wafers(names: [Text], edit groups: DiesByWafer) {
+  claim has_gained(groups, old groups, []) and every name in names { groups.has(name) }
+
+  for name in names {
+    if not groups.has(name) { groups[name] = [] }
   }
 }
 

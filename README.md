@@ -1,8 +1,8 @@
 # Lot yield reconciliation
 
 An HTTP service that works out where every die of a lot went. A product team uploads a lot's wafer
-maps, traveler and final test counts, and a background job counts each die as good, scrapped, inked,
-failed at test or unexplained. NOTES.md has the finer rules.
+maps, traveler, final test counts and perhaps a start list, and a background job counts each die as
+good, scrapped, inked, failed at test or unexplained. NOTES.md has the finer rules.
 
 ## Run it
 
@@ -37,6 +37,20 @@ In another shell:
 The summary has
 `"counts":{"started":12,"good":3,"scrapped":4,"inked":2,"failed":2,"unexplained":1}`.
 
+This lot has a start list, so W4, which was scrapped before probe, needs no map. Its final test is by
+wafer, so each wafer's counts are exact:
+
+    curl -X PUT $team/lots/A2 -H "Authorization: Bearer $key" -F map=@sample/maps.csv \
+      -F starts=@sample/by_wafer/starts.csv -F traveler=@sample/by_wafer/traveler.csv \
+      -F final_test=@sample/by_wafer/final_test.csv
+    sleep 1
+    curl $team/lots/A2 -H "$ann"
+    curl $team/lots/A2/wafers/W4 -H "$ann"
+
+The summary has `"test_counts":"by_wafer"` and
+`"counts":{"started":16,"good":3,"scrapped":8,"inked":2,"failed":2,"unexplained":1}`. All three good
+parts are W1's, and each of W4's four dies is just `{"fate":"scrapped","basis":"traced"}`.
+
 ## A lot's files
 
 An upload is a multipart form of up to 32 MiB. Each file is UTF-8 CSV with a header row. The columns
@@ -45,20 +59,26 @@ have the same name.
 
 | Part | Columns | |
 |-|-|-|
-| `map`, one or more | `wafer,x,y,bin`, and optionally `result` | A row for each die, and at least one in each file. Bin 1 passes and any other is inked, unless `result` says `pass` or `fail` |
+| `map`, one or more, or none with a start list | `wafer,x,y,bin`, and optionally `result` | A row for each die, and at least one in each file. Bin 1 passes and any other is inked, unless `result` says `pass` or `fail` |
 | `traveler` | `step,scrapped,broken` | A row for each step, in order. The last two list wafers, with spaces between |
-| `final_test` | `good,failed` | One row, with the lot's totals |
+| `final_test` | `good,failed`, and optionally `wafer` | One row, with the lot's totals. With a `wafer` column, a row for each wafer that had parts tested |
+| `starts`, optional | `wafer,dies` | The start list: a row for each wafer started, with up to 200 wafers and 5,000,000 dies in all |
+
+With a start list, a scrapped or broken wafer may have a partial map, or none. Its unmapped dies follow
+its mapped ones, with no `x`, `y` or `bin`. Any other wafer's maps need just the dies that it started.
 
 A lot's `status` is `queued`, and then one of these:
-- `reconciled`, with `counts` for the lot and for each wafer.
+- `reconciled`, with `counts` for the lot and for each wafer. `test_counts` is `by_wafer` if final
+  test gave each wafer's counts, and `by_lot` if it gave totals.
 - `flagged`, if final test reports more parts than the maps allow. `flag` has the numbers, and a
-  `reason` of `too_many_good` or `too_many_tested`.
+  `reason` of `too_many_good` or `too_many_tested`. By wafer, `flag.wafer` is the first wafer that
+  has too many, and the numbers are its own.
 - `rejected`, if the files can't be read or lined up. `problem` says why.
 
 Each die has a `fate` and a `basis`. Scrapped and inked dies are `traced` to the traveler or the map.
 Final test doesn't say which die was which, so **good, failed and unexplained dies are `allocated`**:
-the lot's totals are spread evenly over the dies that went to assembly. Don't read a pattern into
-where they fall.
+the lot's totals, or each wafer's own counts, are spread evenly over its dies that went to assembly.
+Don't read a pattern into where they fall, or into a wafer's share of a lot that's `by_lot`.
 
 ## Routes
 
@@ -100,20 +120,27 @@ that step returns. Those about stored data trust the library's store and sign-in
 **Lining up the files** (src/lot_files.stet). If a lot isn't rejected:
 - Each of its maps has the columns `wafer`, `x`, `y` and `bin`, and at least one row.
 - Every row of its maps becomes exactly one die, on the wafer that the row names, and there are no
-  other dies. No wafer is there twice, and no two of its dies are in the same place.
+  other mapped dies. No wafer is there twice, and no two of its dies are in the same place.
+- With a start list, it has just the list's wafers, each listed once, and each one's mapped and
+  unmapped dies add up to its row's. Only a scrapped or broken wafer has unmapped dies, and none does
+  without a list.
 - A wafer is scrapped just when the traveler lists it. It was lost at the first step that does, and
   was broken if that step lists it as both.
-- Its test counts are those in final test's only row.
+- If final test has no `wafer` column, the lot's test counts are those in its only row. If it has one,
+  each row's counts go to the wafer that it names, which is in the lot and has no other row.
 
 These start from the decoded header and rows. Decoding CSV text, a problem's words, and that good files
 are accepted, are only tested.
 
 **Reconciling** (src/reconcile.stet):
 - Each die gets exactly one fate, and the dies started equal the sum of the five counts.
-- A die is counted as scrapped just when its wafer was scrapped or broken. It's counted as inked just
-  when its map marked it bad and its wafer wasn't scrapped.
-- The good and failed counts are final test's, and the unexplained count is never negative.
-- A lot is flagged just when its good and failed parts together are more than the maps allow.
+- A die, mapped or not, is counted as scrapped just when its wafer was scrapped or broken. It's counted
+  as inked just when its map marked it bad and its wafer wasn't scrapped.
+- The good and failed counts are final test's, and the unexplained count is never negative. By wafer,
+  each wafer's are its own row's, or 0 if it has no row.
+- A lot is flagged just when its good and failed parts together are more than the maps allow. By wafer,
+  it's flagged just when some wafer's are, and the flag has the first such in the lot's list of wafers.
+  That the list has shorter names first is only tested.
 
 **What's stored** (src/uploads.stet, src/worker.stet, src/decision.stet and src/bulk.stet):
 - An upload that changes anything queues its lot, asks the queue for a job, and stores its files for
@@ -121,7 +148,8 @@ are accepted, are only tested.
 - A job reads back just those files, provided that the upload's id was new and they haven't been
   touched since.
 - What it stores is the rejection, the flag or the report that those files come to. Each wafer's
-  counts are those of its stored dies, and the wafers' counts add up to the lot's.
+  counts are those of its stored dies, and the wafers' counts add up to the lot's. The report is
+  `by_wafer` just when final test was.
 - It stores that only for the upload that it was added for, and changes no other lot.
 - Files and dies are only stored in a turn, which an upload or a job takes under the name of the lot's
   own team. That the turns are fair is only tested, and the size that each asks for isn't proved.
@@ -129,9 +157,9 @@ are accepted, are only tested.
 Taking the files out of the form, and that the queue runs each job to its end, are only tested.
 
 **What's shown** (src/summaries.stet and src/dies.stet):
-- A summary has the stored status, counts, flag or problem, and wafers.
+- A summary has the stored status, counts, `test_counts`, flag or problem, and wafers.
 - A wafer's stored dies read back as they were. A page has the ones that were asked for, and following
-  `next` gives each of them once.
+  `next` gives each of them once. The unmapped ones come last, as scrapped, with no place or bin.
 
 Picking the wafer by its name, writing the JSON and all of the CSV download are only tested.
 
@@ -152,16 +180,21 @@ Picking the wafer by its name, writing the JSON and all of the CSV download are 
 
 ### Only tested
 Besides what's named above:
-- That the order of the maps and their rows doesn't matter, and when two uploads are the same files.
+- That the order of the maps doesn't matter, nor that of the rows in a map, a start list or final test,
+  and when two uploads are the same files.
+- That a lot's status and dies, as stored before there were start lists, read back the same, `by_lot`.
 - That allocated fates are spread evenly.
 - That the summary, the wafer pages and the download agree with each other and with a plain model, on
   generated lots.
 - That an accepted lot is reconciled despite crashes, power failures and disk faults.
 - That one team's backlog, or its burst of the largest uploads, doesn't hold up another team's lot,
   and how many are reconciled at once.
+- That a start list of 5,000,000 dies comes to a few bytes to store, and that another team's lot is
+  reconciled while eight downloads of such a lot are under way.
 - That a change waits for at most one large change of each busy team, with up to five such teams. This
   is tried on the turns alone, in simulated time. The whole server is tried with one busy team.
 - Which routes each role and key may call within a team.
 - The 429s for uploads and downloads, and the quota, which is tried with room for two small lots in
   place of 100 GiB.
 - Size: on four cores, a lot of 2.6 million dies takes about 1 s to reconcile, and as long to download.
+  A list of 5,000,000 unmapped dies takes about 10 ms to reconcile, and 1 to 3 s to download.

@@ -1,0 +1,4 @@
+step,scrapped,broken
+litho,,
+etch,W4,
+backgrind,,W2

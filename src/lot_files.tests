@@ -181,6 +181,13 @@ test "a start list has 1 to 200 wafers, with 1 to 5,000,000 dies each and in all
   expect reason_with_list(["=W0,1"], [], "=W0").starts_with("starts.csv: wafer: ")
 }
 
+test "a mapped wafer that a full start list lacks is named, though it's one too many" {
+  names = List.filled_by(201, n => "W{n}")
+  maps = "wafer,x,y,bin\n" + names.map(name => "{name},0,0,1\n").join("")
+  expect reason_with_list(names[1..].map(name => "{name},1"), [maps])
+    == "wafer W0 has a map, but isn't in the start list"
+}
+
 test "the order of a start list's rows doesn't change its problem" (
   drawn: List<(u8, u8)>,
   seed: u32,

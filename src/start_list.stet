@@ -81,8 +81,7 @@ fn apply_starts(starts: Starts, edit wafers: List<Wafer>) {
 
 fn count_unmapped(wafer: Wafer, starts: Starts) -> u32 {
   (name, mapped) = (wafer.name, wafer.dies.size)
-  started = starts.get(name)
-    else fail Rejection { reason: "wafer {name} has a map, but isn't in the start list" }
+  started = starts.get(name) else fail not_listed(name)
 
   if mapped > started or (mapped < started and wafer.scrap is none) {
     found = if mapped == 0 { "has no map" } else { "its maps have {mapped}" }
@@ -90,4 +89,8 @@ fn count_unmapped(wafer: Wafer, starts: Starts) -> u32 {
   }
 
   u32(started - mapped)
+}
+
+fn not_listed(name: Str) -> Rejection {
+  Rejection { reason: "wafer {name} has a map, but isn't in the start list" }
 }

@@ -79,7 +79,7 @@ fn read_maps(maps: [Source], started: [Text]) -> List<Wafer> {
       and every wafer in result { wafer.scrap is none and is_in_order(wafer.dies) }
   }
 
-  var dies_by_wafer = group_dies(maps)
+  var dies_by_wafer = group_dies(maps, started)
   add_wafers(started, edit dies_by_wafer)
   var wafers = list_wafers(dies_by_wafer)
   sort_each(edit wafers)
@@ -106,7 +106,7 @@ spec fn holds_rows(groups: DiesByWafer, rows: [MapRow]) -> Bool {
     and every name: Text { (groups.get(name) else []) == dies_of(rows, name) }
 }
 
-fn group_dies(maps: [Source]) -> DiesByWafer {
+fn group_dies(maps: [Source], started: [Text]) -> DiesByWafer {
   claim if succeeds and map_rows(maps) returns rows { holds_rows(result, rows) }
   claim if succeeds { maps.all(is_map) and maps.all(has_dies) }
 
@@ -117,7 +117,7 @@ fn group_dies(maps: [Source]) -> DiesByWafer {
     }
 
     require_map_columns(source)
-    add_map(source, edit groups)
+    add_map(source, started, edit groups)
   }
 
   groups
@@ -141,7 +141,7 @@ spec fn has_gained(now: DiesByWafer, before: DiesByWafer, rows: [MapRow]) -> Boo
   }
 }
 
-fn add_map(source: Source, edit groups: DiesByWafer) {
+fn add_map(source: Source, started: [Text], edit groups: DiesByWafer) {
   claim if succeeds and rows_in<MapRow>(source) returns rows {
     has_gained(groups, old groups, rows)
   }
@@ -157,19 +157,26 @@ fn add_map(source: Source, edit groups: DiesByWafer) {
     }
 
     done += 1
-    add_die(row, edit groups)
+    add_die(row, started, edit groups)
   }
 
   if done == 0 { fail Rejection { reason: "{source.name}: it has no dies" } }
 }
 
-fn add_die(row: MapRow, edit groups: DiesByWafer) {
+fn add_die(row: MapRow, started: [Text], edit groups: DiesByWafer) {
   claim has_gained(groups, old groups, [row])
 
   groups.get_or_insert(row.wafer, []).push(row.die())
-  if groups.size > max_wafers {
-    fail Rejection { reason: "the maps have more than {max_wafers} wafers" }
+  if groups.size > max_wafers { fail too_many_wafers(groups.keys(), started) }
+}
+
+// A start list can't have this many, so if there is one, the problem names a wafer that it lacks.
+fn too_many_wafers(mapped: [Text], started: [Text]) -> Rejection {
+  if not started.is_empty() and mapped.first_where(name => not started.has(name)) is some(name) {
+    return not_listed(name)
   }
+
+  Rejection { reason: "the maps have more than {max_wafers} wafers" }
 }
 
 fn add_wafers(names: [Text], edit groups: DiesByWafer) {

@@ -16,6 +16,7 @@ spec fn reports(source: Source, tested: Tested, wafers: [Wafer]) -> Bool {
 }
 
 fn read_final_test(source: Source, wafers: [Wafer]) -> Tested {
+  claim if succeeds { next_row never failed }
   claim if succeeds { reports(source, result, wafers) }
 
   if open(source).names.has("wafer") {

@@ -27,6 +27,7 @@ spec fn holds_starts(starts: Starts, rows: [StartRow]) -> Bool {
 }
 
 fn read_starts(source: Source) -> Starts {
+  claim if succeeds { next_row never failed }
   claim if succeeds and rows_in<StartRow>(source) returns rows { holds_starts(result, rows) }
   claim if succeeds {
     1 <= result.size <= 200 and result.values().sum() <= 5_000_000
@@ -80,6 +81,13 @@ fn apply_starts(starts: Starts, edit wafers: List<Wafer>) {
 }
 
 fn count_unmapped(wafer: Wafer, starts: Starts) -> u32 {
+  claim succeeds
+    == (starts.get(wafer.name) is some(dies)
+      and if wafer.scrap is none { wafer.dies.size == dies } else { wafer.dies.size <= dies })
+
+  // The harm: a forgotten map's dies are written off as scrapped.
+  claim if succeeds and wafer.scrap is none { result == 0 }
+
   (name, mapped) = (wafer.name, wafer.dies.size)
   started = starts.get(name) else fail not_listed(name)
 

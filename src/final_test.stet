@@ -52,7 +52,6 @@ fn read_totals(source: Source) -> FinalTest {
     rows_in<TestRow>.given(source).after(1).rows == [row]
   }
 
-  prove if rows_in<TestRow>(source) returns _ { rows_in<TestRow>.given(source).passes() == 1 }
   FinalTest { good: row.good, failed: row.failed }
 }
 

@@ -1,7 +1,12 @@
 # Notes
 
 ## Open questions
-None.
+- **Should a re-probe that's in a map file of its own count?** The last reading in the upload should
+  count, but files are the same files in any order (rule 4), and each map has to add dies (rule 8).
+  So a lot is still rejected if two maps' last readings of a die differ, or if all of one map's dies
+  are in other maps too. The remedy is to append the re-probe's rows to the first map. To accept such
+  a file, the order of the maps would have to be part of "the same files", and rule 8 would have to
+  let a map only change readings.
 
 ## Rules that must always hold
 1. Every die that a lot started is counted exactly once: as good, scrapped, inked, failed at test or
@@ -17,6 +22,8 @@ None.
 9. With a start list, every die that it lists is counted exactly once, on its own wafer.
 10. With final test by wafer, no wafer's parts are credited to another.
 11. A short start list that stands for millions of dies doesn't keep another team's lot waiting.
+12. A die is counted once, however often it was probed.
+13. A lot with no repeated die gets the same answer as if repeats weren't allowed, and as quickly.
 
 ## Other rules
 - Uploading a lot's own files again changes nothing and gets 200, whatever their names and order.
@@ -42,9 +49,14 @@ None.
   lists it as both, it was broken.
 - A lot is rejected if any one of its maps has no dies, with the problem `NAME: it has no dies`. Blank
   lines aren't dies. If the file is empty or malformed, the problem says that instead.
-- A lot is rejected if its maps list a die twice, or if its traveler or final test has no rows. So is
-  one whose final test has no `wafer` column and more than one row, which could be a total or a retest.
-- A lot that's already reconciled is never checked again. To check it, delete it and upload it again.
+- A die is its wafer, `x` and `y`. Its last row alone gives its bin and says whether it's inked, even
+  if that's worse. An earlier row that can't be read still rejects the lot.
+- Several maps may list a die if their last readings of it have the same bin, and all pass or all fail.
+  Each map needs a die that no other map lists. Otherwise the lot is rejected.
+- A lot is rejected if its traveler or final test has no rows. So is one whose final test has no `wafer`
+  column and more than one row, which could be a total or a retest.
+- A stored lot keeps its result, even a rejection for a repeated die. To have the same files checked
+  again, delete it and upload it again.
 - A form's part that has an empty file name and no content is a file input left empty, and is ignored.
 - A lot's or a wafer's name is 1 to 64 ASCII letters, digits, `.`, `_` or `-`, and starts with a
   letter or a digit. Case matters. An upload under any other name gets 404.

@@ -1,13 +1,13 @@
 // Uploads lots whose files say what each wafer started or ended with.
 import json
 import server/scenarios { Reply }
-import ./helpers { TestFile, TestTeam, new_team, put_files, with_server }
+import ./helpers { TestFile, TestTeam, new_team, with_server }
+import ./lot_scenes {
+  counts_at, download, fates, file, no_place, problem_of, settle, starts, tested, totals, traveler,
+  upload,
+}
 
 with scenarios
-
-fn file(part: Str, lines: [Text]) -> TestFile {
-  TestFile { part, name: "{part}.csv", text: lines.join("\n") + "\n" }
-}
 
 // Three of each wafer's four dies pass.
 fn maps_of(wafers: [Str]) -> List<TestFile> {
@@ -15,40 +15,6 @@ fn maps_of(wafers: [Str]) -> List<TestFile> {
     rows = ["0,0,1", "1,0,1", "0,1,1", "1,1,7"].map(die => "{wafer},{die}")
     file("map", ["wafer,x,y,bin"] + rows)
   })
-}
-
-fn traveler(step: Str = "etch,,") -> TestFile { file("traveler", ["step,scrapped,broken", step]) }
-fn starts(rows: [Text]) -> TestFile { file("starts", ["wafer,dies"] + rows) }
-fn tested(rows: [Text]) -> TestFile { file("final_test", ["wafer,good,failed"] + rows) }
-
-fn totals(good: Int, failed: Int) -> TestFile {
-  file("final_test", ["good,failed", "{good},{failed}"])
-}
-
-fn upload(team: TestTeam, lot: Str, files: [TestFile]) -> Int {
-  put_files(team.lead, team.lot(lot), files).status()
-}
-
-fn settle(team: TestTeam, lot: Str, files: [TestFile]) -> Reply {
-  expect upload(team, lot, files) == 202
-  team.settled(lot)
-}
-
-const fates: List<Text> = ["good", "scrapped", "inked", "failed", "unexplained"]
-
-// The dies started, and then those of each of `fates`.
-fn counts_at(summary: Reply, path: Str) -> List<Int> {
-  expect summary.text_at("status") == "reconciled"
-  (["started"] + fates).map(name => summary.int_at("{path}.{name}"))
-}
-
-fn problem_of(summary: Reply) -> Text {
-  expect summary.text_at("status") == "rejected"
-  summary.text_at("problem")
-}
-
-fn download(team: TestTeam, lot: Str) -> List<Text> {
-  team.lead.get(team.lot("{lot}/dies.csv")).body.lines()[1..].map(row => copy row)
 }
 
 test "each wafer has its own row's parts, and one with no row had none tested" {
@@ -111,8 +77,6 @@ test "only a reconciled lot says how final test was counted, and the list of lot
     expect not list.json_at("lots.2").contains("test_counts")
   })
 }
-
-const no_place = `{"fate":"scrapped","basis":"traced"}`
 
 // W3 was scrapped before probe.
 fn lot_a(final_test: TestFile = totals(4, 1), first_row: Str = "W3,4") -> List<TestFile> {

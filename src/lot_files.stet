@@ -1,5 +1,5 @@
 // Reads a lot's CSV files and lines them up. README.md describes their columns.
-part final_test, start_list, traveler, wafer_maps
+part final_test, readings, start_list, traveler, wafer_maps
 
 import csv
 import ./reconcile { Die, Evidence, FinalTest, PartsByWafer, Scrap, ScrapCause, Tested, Wafer }
@@ -25,11 +25,12 @@ pub data Sources { maps: List<Source>, traveler: Source, final_test: Source, sta
 // Why the files can't be reconciled, in words for whoever uploaded them.
 pub data Rejection { reason: Text }
 
-// The result doesn't depend on the order of the maps, or of any rows but the traveler's.
+// The result doesn't depend on the order of the maps, or of any rows but the traveler's and those
+// that one map has for one die.
 pub fn read(sources: Sources) -> Evidence uses nothing {
   claim if succeeds { next_row never failed }
   claim if succeeds and map_rows(sources.maps) returns rows {
-    has_each_row_once(result.wafers, rows)
+    has_last_readings(result.wafers, rows)
   }
 
   claim if succeeds and rows_in<TravelerRow>(sources.traveler) returns steps {

@@ -288,10 +288,17 @@ test "a generated lot is read as the model says" (draw: Draw) {
   }
 }
 
-test "a die that's listed twice is found, wherever it is" (draw: Draw, pick: u8, bin: model.Bin) {
-  var lot = draw.lot()
-  lot.dies.push(model.ModelDie { ..lot.dies[Int(pick) % lot.dies.size], bin })
-  expect read_model(lot) fails e and e.reason.ends_with("twice")
+test "a die's last reading counts, wherever the earlier one is" (
+  draw: Draw,
+  pick: u8,
+  bin: model.Bin,
+) {
+  var lot = ModelLot { ..draw.lot(), cut: 0 }
+  at = Int(pick) % lot.dies.size
+  again = model.ModelDie { ..lot.dies[at], bin }
+  probed_again = ModelLot { ..lot, dies: lot.dies + [again] }
+  lot.dies[at] = again
+  expect read_model(probed_again) == read_model(lot)
 }
 
 test "a lost wafer that has no map is found, wherever it is" (draw: Draw, pick: u8) {

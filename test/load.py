@@ -103,7 +103,7 @@ def try_lopsided(team):
     for lot, more_map, more_traveler, status in [
         ("most-steps", "", "a,,\n" * (room // 4), "reconciled"),
         ("most-listings", "", "a," + "1 " * (room // 2) + ",\n", "reconciled"),
-        ("most-repeats", "1,0,0,1\n" * (room // 8), "", "rejected"),
+        ("most-repeats", "1,0,0,1\n" * (room // 8), "", "reconciled"),
         ("most-cells", "," * room, "", "rejected"),
         ("longest-name", "", "a," + "x" * room + ",\n", "rejected"),
     ]:

@@ -1,0 +1,61 @@
+// Turns a wafer's readings into its dies. A die that's probed again has more than one.
+part of lot_files
+
+// A map's position in the upload.
+type MapNumber = u16
+
+// What one row of a map says about a die.
+data Reading { map: MapNumber, die: Die }
+
+// Places go by y, and then by x.
+fn place_of(die: Die) -> Int { Int(die.y) * 65_536 + die.x }
+
+spec fn is_same_place(a: Die, b: Die) -> Bool { a.x == b.x and a.y == b.y }
+
+// The dies go by y and then by x, and no two are in the same place.
+spec fn is_in_order(dies: [Die]) -> Bool {
+  every j in 0..dies.size {
+    every i in 0..j {
+      dies[i].y < dies[j].y or (dies[i].y == dies[j].y and dies[i].x < dies[j].x)
+    }
+  }
+}
+
+// No later row of the same map is about the same die.
+spec fn is_last_in_its_map(readings: [Reading], at: Size) -> Bool {
+  at < readings.size and every later in at + 1..readings.size {
+    readings[later].map != readings[at].map
+      or not is_same_place(readings[later].die, readings[at].die)
+  }
+}
+
+// Each map's last reading of each die is one of the dies, and there are no others.
+spec fn are_last_readings(dies: [Die], readings: [Reading]) -> Bool {
+  every at in 0..readings.size {
+    if is_last_in_its_map(readings, at) { dies.has(readings[at].die) }
+  } and every die in dies { readings.any(reading => reading.die == die) }
+}
+
+fn keep_last(wafer: Str, take readings: List<Reading>) -> List<Die> {
+  claim if succeeds {
+    is_in_order(result) and are_last_readings(result, old readings)
+  }
+
+  // The sort is stable, so each die's readings stay in the upload's order.
+  readings.sort_by_int(reading => place_of(reading.die))
+  var dies = List<Die>(), first = 0
+  for at, last in readings {
+    if readings.get(at + 1) is some(next) and place_of(next.die) == place_of(last.die) { continue }
+
+    if readings[first].map != last.map {
+      fail Rejection {
+        reason: "the maps list die ({last.die.x}, {last.die.y}) of wafer {wafer} twice",
+      }
+    }
+
+    dies.push(last.die)
+    first = at + 1
+  }
+
+  dies
+}

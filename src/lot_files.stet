@@ -52,6 +52,9 @@ pub fn read(sources: Sources) -> Evidence uses nothing {
 
   // The harm: no map adds nothing to the lot, which would then look clean without that wafer.
   claim if succeeds { sources.maps.all(has_dies) }
+  claim if succeeds and map_rows(sources.maps) returns rows {
+    every map in 0..sources.maps.size { adds_a_die(rows, map) }
+  }
 
   // The harm: no wafer or die is there twice, to be counted twice.
   claim if succeeds {

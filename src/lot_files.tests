@@ -76,7 +76,7 @@ test "a spreadsheet's export is read" {
 }
 
 test "files that contradict each other are rejected" {
-  expect reason([one_die, one_die]) == "the maps list die (0, 0) of wafer W1 twice"
+  expect reason([one_die, one_die]) == "map.csv: it adds no dies, as other maps list them all"
   expect reason([one_die], "step,scrapped,broken\netch,W01,\n")
     == "traveler.csv: wafer W01 is scrapped at etch, but has no map"
 }

@@ -36,9 +36,28 @@ spec fn are_last_readings(dies: [Die], readings: [Reading]) -> Bool {
   } and every die in dies { readings.any(reading => reading.die == die) }
 }
 
-fn keep_last(wafer: Str, take readings: List<Reading>) -> List<Die> {
+// The map lists a die that no other map does.
+spec fn has_own_die(readings: [Reading], map: Int) -> Bool {
+  any own in readings {
+    own.map == map and every other in readings {
+      if is_same_place(other.die, own.die) { other.map == map }
+    }
+  }
+}
+
+// Sets `adds_die` for each of the maps that has a die of its own on this wafer.
+fn keep_last(
+  maps: [Source],
+  wafer: Str,
+  take readings: List<Reading>,
+  edit adds_die: List<Bool>,
+) -> List<Die> {
   claim if succeeds {
     is_in_order(result) and are_last_readings(result, old readings)
+  }
+
+  claim adds_die.size == (old adds_die).size and every map in 0..adds_die.size {
+    if succeeds and adds_die[map] { (old adds_die)[map] or has_own_die(old readings, map) }
   }
 
   // The sort is stable, so each die's readings stay in the upload's order.
@@ -47,10 +66,11 @@ fn keep_last(wafer: Str, take readings: List<Reading>) -> List<Die> {
   for at, last in readings {
     if readings.get(at + 1) is some(next) and place_of(next.die) == place_of(last.die) { continue }
 
-    if readings[first].map != last.map {
-      fail Rejection {
-        reason: "the maps list die ({last.die.x}, {last.die.y}) of wafer {wafer} twice",
-      }
+    history = readings[first..at + 1]
+    if history.all(reading => reading.map == last.map) {
+      adds_die[last.map] = true
+    } else {
+      require_agreement(maps, wafer, history)
     }
 
     dies.push(last.die)
@@ -58,4 +78,18 @@ fn keep_last(wafer: Str, take readings: List<Reading>) -> List<Die> {
   }
 
   dies
+}
+
+// Files are the same in any order, so a die's last reading can't depend on which map comes last.
+fn require_agreement(maps: [Source], wafer: Str, history: [Reading]) {
+  Reading { map, die } = history[history.size - 1]
+  for at in 1..history.size {
+    earlier = history[at - 1]
+    if earlier.map != history[at].map and earlier.die != die {
+      names = "{maps[earlier.map].name} and {maps[map].name}"
+      fail Rejection {
+        reason: "{names} disagree on die ({die.x}, {die.y}) of wafer {wafer}, so put its rows in one map",
+      }
+    }
+  }
 }

@@ -2,7 +2,7 @@
 import server/scenarios
 import ./helpers { TestFile, new_team, with_server }
 import ./lot_scenes {
-  counts_at, download, file, no_place, problem_of, settle, starts, tested, totals, traveler,
+  counts_at, download, file, no_place, problem_of, settle, starts, tested, totals, traveler, upload,
 }
 
 with scenarios
@@ -95,5 +95,49 @@ test "a row that can't be read rejects its lot, even if a later one would replac
     team = new_team("ann")
     files = [map_of(["W1,0,0,oops", "W1,0,0,1"]), traveler(), totals(1, 0)]
     expect problem_of(settle(team, "G", files)) == "map.csv: bin: must be a whole number, on line 2"
+  })
+}
+
+fn second_map(rows: [Text]) -> TestFile { TestFile { ..map_of(rows), name: "second.csv" } }
+
+test "two maps may share a die if their last readings agree, and their order doesn't matter" {
+  with_server(() => {
+    team = new_team("ann")
+    (first, second) = (w1_and(["W1,1,1,1"]), second_map(["W1,1,1,9", "W1,2,1,1", "W1,1,1,1"]))
+    others = [traveler(), totals(3, 1)]
+    expect counts_at(settle(team, "A", [first, second] + others), "counts") == [5, 3, 0, 0, 1, 1]
+    expect upload(team, "A", [second, first] + others) == 200
+
+    dies = download(team, "A")
+    expect team.lead.delete(team.lot("A")).status() == 204
+    _ = settle(team, "A", [second, first] + others)
+    expect download(team, "A") == dies
+  })
+}
+
+test "two maps that disagree on a die reject their lot, until its rows are in one map" {
+  with_server(() => {
+    team = new_team("ann")
+    (first, second) = (w1_and([]), second_map(["W1,1,1,1", "W2,0,0,1"]))
+    others = [traveler(), totals(5, 0)]
+    rest = "disagree on die (1, 1) of wafer W1, so put its rows in one map"
+    expect problem_of(settle(team, "A", [first, second] + others))
+      == "map.csv and second.csv {rest}"
+    expect problem_of(settle(team, "B", [second, first] + others))
+      == "second.csv and map.csv {rest}"
+
+    mended: List<TestFile> = [w1_and(["W1,1,1,1"]), second_map(["W2,0,0,1"])]
+    expect counts_at(settle(team, "A", mended + others), "counts") == [5, 5, 0, 0, 0, 0]
+  })
+}
+
+test "a map whose dies are all in other maps rejects its lot, wherever it comes" {
+  with_server(() => {
+    team = new_team("ann")
+    (whole, part) = (w1_and([]), second_map(["W1,0,0,7", "W1,0,0,1"]))
+    for lot, maps in [[whole, part], [part, whole]] {
+      expect problem_of(settle(team, "A{lot}", maps + [traveler(), totals(3, 0)]))
+        == "second.csv: it adds no dies, as other maps list them all"
+    }
   })
 }

@@ -58,6 +58,19 @@ spec fn has_last_readings(wafers: [Wafer], rows: [NumberedRow]) -> Bool {
     and every wafer in wafers { are_last_readings(wafer.dies, readings_of(rows, wafer.name)) }
 }
 
+// The map has a row for a die that no other map has a row for.
+spec fn adds_a_die(rows: [NumberedRow], map: Int) -> Bool {
+  any own in rows {
+    own.map == map and every other in rows {
+      if other.row.wafer == own.row.wafer
+          and other.row.x == own.row.x
+          and other.row.y == own.row.y {
+        other.map == map
+      }
+    }
+  }
+}
+
 spec fn names_differ(wafers: [Wafer]) -> Bool {
   every j in 0..wafers.size {
     every i in 0..j { wafers[i].name != wafers[j].name }
@@ -71,6 +84,10 @@ fn read_maps(maps: [Source], started: [Text]) -> List<Wafer> {
   }
 
   claim if succeeds and map_rows(maps) returns rows { has_last_readings(result, rows) }
+  claim if succeeds and map_rows(maps) returns rows {
+    every map in 0..maps.size { adds_a_die(rows, map) }
+  }
+
   claim if succeeds { maps.all(is_map) and maps.all(has_dies) }
   claim if succeeds {
     names_differ(result)
@@ -79,7 +96,13 @@ fn read_maps(maps: [Source], started: [Text]) -> List<Wafer> {
 
   var groups = group_readings(maps, started)
   add_wafers(started, edit groups)
-  list_wafers(groups)
+  var adds_die = List.filled(maps.size, false)
+  wafers = list_wafers(maps, groups, edit adds_die)
+  if adds_die.find(false) is some(at) {
+    fail Rejection { reason: "{maps[at].name}: it adds no dies, as other maps list them all" }
+  }
+
+  wafers
 }
 
 // Each wafer's readings, in the upload's order.
@@ -174,7 +197,11 @@ fn add_wafers(names: [Text], edit groups: ReadingsByWafer) {
   }
 }
 
-fn list_wafers(take groups: ReadingsByWafer) -> List<Wafer> {
+fn list_wafers(
+  maps: [Source],
+  take groups: ReadingsByWafer,
+  edit adds_die: List<Bool>,
+) -> List<Wafer> {
   claim if succeeds {
     names_differ(result) and every name, _ in groups { has_wafer(result, name) }
   }
@@ -190,7 +217,7 @@ fn list_wafers(take groups: ReadingsByWafer) -> List<Wafer> {
 
   var wafers = List<Wafer>()
   for name, readings in take groups {
-    wafers.push(Wafer { name, scrap: none, dies: keep_last(name, readings) })
+    wafers.push(Wafer { name, scrap: none, dies: keep_last(maps, name, readings, edit adds_die) })
   }
 
   wafers.sort_by(wafer => (wafer.name.size, wafer.name[..]))  // so that W2 comes before W10

@@ -25,15 +25,27 @@ pub data ModelStep { scrapped: FewWafers, broken: FewWafers }
 type FewDies = List<ModelDie> where it.size <= 30
 type FewSteps = List<ModelStep> where it.size <= 3
 
+// Another reading of one of the lot's dies.
+data Reprobe { pick: u8, bin: Bin }
+type FewReprobes = List<Reprobe> where it.size <= 8
+
 // What a test draws. Random files would nearly all be rejected or flagged, so `lot` tidies it.
-pub data Draw { first: ModelDie, dies: FewDies, steps: FewSteps, cut: u8, good: u8, failed: u8 }
+pub data Draw {
+  first: ModelDie,
+  dies: FewDies,
+  reprobes: FewReprobes,
+  steps: FewSteps,
+  cut: u8,
+  good: u8,
+  failed: u8,
+}
 
 pub data ModelRow { wafer: WaferName, good: Int, failed: Int }
 
-// The first `cut` dies are in one map file, and the rest in another. If there are `rows`, final
+// The first `cut` readings are in one map file, and the rest in another. If there are `rows`, final
 // test is by wafer, and `good` and `failed` are their sums.
 pub data ModelLot {
-  dies: List<ModelDie>,
+  readings: List<ModelDie>,
   cut: Int,
   steps: List<ModelStep>,
   good: Int,
@@ -55,10 +67,19 @@ pub fn Draw.lot(self) -> ModelLot {
     broken: step.broken.filter(name => mapped.has(name)),
   })
 
-  var lot = ModelLot { dies, cut: Int(@cut) % dies.size, steps, good: 0, failed: 0 }
+  var lot = ModelLot { readings: dies, cut: Int(@cut) % dies.size, steps, good: 0, failed: 0 }
+  for Reprobe { pick, bin } in @reprobes { lot.probe_again(Int(pick) % lot.readings.size, bin) }
   lot.good = Int(@good) % (lot.allowed() + 2)
   lot.failed = Int(@failed) % (lot.allowed() + 2 - lot.good)
   lot
+}
+
+// Adds a row at the end of the map that has the die.
+fn ModelLot.probe_again(edit self, at: Int, bin: Bin) {
+  again = ModelDie { ..@readings[at], bin }
+  if at >= @cut { return @readings.push(again) }
+  @readings.insert(@cut, again)
+  @cut += 1
 }
 
 // What a test draws to give a lot a start list, a final test by wafer, or both.
@@ -74,8 +95,11 @@ pub fn Draw.lot_with(self, additions: Additions) -> ModelLot {
   var lot = @lot()
   if additions.list is some(list) {
     unmapped = if list.has_maps { list.unmapped } else { [@first.wafer] + list.unmapped }
-    if not list.has_maps { lot = ModelLot { ..lot, dies: [], cut: 0, steps: [] } }
-    for name in lot.dies.map(die => die.wafer) + unmapped { lot.starts.get_or_insert(name, 0) += 1 }
+    if not list.has_maps { lot = ModelLot { ..lot, readings: [], cut: 0, steps: [] } }
+    for name in lot.dies().map(die => die.wafer) + unmapped {
+      lot.starts.get_or_insert(name, 0) += 1
+    }
+
     for name in unmapped { lot.steps.push(ModelStep { scrapped: [name], broken: [] }) }
     lot.good = Int(@good) % (lot.allowed() + 2)
     lot.failed = Int(@failed) % (lot.allowed() + 2 - lot.good)
@@ -94,13 +118,26 @@ pub fn Draw.lot_with(self, additions: Additions) -> ModelLot {
 
 fn ModelDie.place(self) -> (WaferName, Int, Int) { (@wafer, @x, @y) }
 
-// A map with no dies would reject the lot, so there's just one if `cut` is 0.
-pub fn ModelLot.maps(self) -> List<Text> {
-  if @dies.is_empty() { return [] }
-  if @cut == 0 { [map_of(@dies)] } else { [map_of(@dies[..@cut]), map_of(@dies[@cut..])] }
+// A die's last reading counts, and the earlier ones are dropped.
+pub fn last_readings(readings: [ModelDie]) -> List<ModelDie> {
+  var last = Map<(WaferName, Int, Int), ModelDie>()
+  for reading in readings { last[reading.place()] = reading }
+  last.values().sorted_by(die => (Int(die.wafer), die.y, die.x))
 }
 
-fn map_of(dies: [ModelDie]) -> Text {
+fn ModelLot.dies(self) -> List<ModelDie> { last_readings(@readings) }
+
+// A map with no dies would reject the lot, so there's just one if `cut` is 0.
+pub fn ModelLot.maps(self) -> List<Text> {
+  if @readings.is_empty() { return [] }
+  if @cut == 0 {
+    [map_of(@readings)]
+  } else {
+    [map_of(@readings[..@cut]), map_of(@readings[@cut..])]
+  }
+}
+
+pub fn map_of(dies: [ModelDie]) -> Text {
   rows = dies.map(die => "{die.wafer.label},{die.x},{die.y},{die.bin.number},{die.bin.result}\n")
   "wafer,x,y,bin,result\n" + rows.join("")
 }
@@ -131,7 +168,7 @@ pub fn ModelLot.wafers(self) -> List<WaferName> { WaferName.all.filter(name => @
 pub fn ModelLot.started(self, name: WaferName) -> Int { @starts.get(name) else @dies_on(name).size }
 
 pub fn ModelLot.dies_on(self, name: WaferName) -> List<ModelDie> {
-  @dies.filter(die => die.wafer == name).sorted_by(die => (die.y, die.x))
+  @dies().filter(die => die.wafer == name)
 }
 
 // The step at which the wafer was lost, and the cause.
@@ -146,7 +183,7 @@ pub fn ModelLot.traced_fate(self, die: ModelDie) -> Text? {
   if die.bin.is_bad { "inked" } else { none }
 }
 
-pub fn ModelLot.allowed(self) -> Int { @dies.count(die => @traced_fate(die) is none) }
+pub fn ModelLot.allowed(self) -> Int { @dies().count(die => @traced_fate(die) is none) }
 
 pub fn ModelLot.allowed_on(self, name: WaferName) -> Int {
   @dies_on(name).count(die => @traced_fate(die) is none)

@@ -60,17 +60,50 @@ fn keep_last(
     if succeeds and adds_die[map] { (old adds_die)[map] or has_own_die(old readings, map) }
   }
 
-  // The sort is stable, so each die's readings stay in the upload's order.
-  readings.sort_by_int(reading => place_of(reading.die))
+  sort_by_place(edit readings)
   var dies = List<Die>(), first = 0
   for at, last in readings {
+    invariant 0 <= first <= at and starts_die(readings, first)
+    invariant every i in first..at {
+      at < readings.size and is_same_place(readings[i].die, readings[at].die)
+    }
+
+    invariant every i in 0..first {
+      if is_last_in_its_map(readings, i) { dies.has(readings[i].die) }
+    }
+
+    invariant every die in dies {
+      any i in 0..first { readings[i].die == die }
+    }
+
+    invariant is_in_order(dies)
+    invariant adds_die.size == (old adds_die).size and every map in 0..adds_die.size {
+      if adds_die[map] { (old adds_die)[map] or has_own_die(readings, map) }
+    }
+
     if readings.get(at + 1) is some(next) and place_of(next.die) == place_of(last.die) { continue }
 
     history = readings[first..at + 1]
+    prove starts_die(readings, at + 1)
+    prove every i in first..at + 1 { is_same_place(readings[i].die, last.die) }
+    prove every i in 0..readings.size {
+      if is_same_place(readings[i].die, last.die) { first <= i <= at }
+    }
+
+    prove every i in first..at + 1 { history[i - first] == readings[i] }
     if history.all(reading => reading.map == last.map) {
+      prove has_own_die(readings, last.map)
       adds_die[last.map] = true
     } else {
       require_agreement(maps, wafer, history)
+    }
+
+    prove every i in first..at {
+      readings[i].map == readings[i + 1].map or readings[i].die == last.die
+    }
+
+    prove every i in first..at + 1 {
+      if is_last_in_its_map(readings, i) { readings[i].die == last.die }
     }
 
     dies.push(last.die)
@@ -80,8 +113,45 @@ fn keep_last(
   dies
 }
 
+// The readings before `at` are all of earlier places than the rest.
+spec fn starts_die(readings: [Reading], at: Int) -> Bool {
+  0 <= at <= readings.size and every i in 0..at {
+    every j in at..readings.size { place_of(readings[i].die) < place_of(readings[j].die) }
+  }
+}
+
+// The sort is stable, so each die's readings stay in the upload's order.
+fn sort_by_place(edit readings: List<Reading>) {
+  claim every j in 0..readings.size {
+    every i in 0..j { place_of(readings[i].die) <= place_of(readings[j].die) }
+  }
+
+  claim every dies: List<Die> {
+    if are_last_readings(dies, readings) { are_last_readings(dies, old readings) }
+  }
+
+  claim every map: Int {
+    if has_own_die(readings, map) { has_own_die(old readings, map) }
+  }
+
+  readings.sort_by_int(reading => place_of(reading.die))
+  prove every at in 0..(old readings).size {
+    if is_last_in_its_map(old readings, at) {
+      any now in 0..readings.size {
+        readings[now] == (old readings)[at] and is_last_in_its_map(readings, now)
+      }
+    }
+  }
+}
+
 // Files are the same in any order, so a die's last reading can't depend on which map comes last.
 fn require_agreement(maps: [Source], wafer: Str, history: [Reading]) {
+  claim if succeeds {
+    every at in 0..history.size - 1 {
+      history[at].map == history[at + 1].map or history[at].die == history[history.size - 1].die
+    }
+  }
+
   Reading { map, die } = history[history.size - 1]
   for at in 1..history.size {
     earlier = history[at - 1]

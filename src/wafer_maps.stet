@@ -97,9 +97,18 @@ fn read_maps(maps: [Source], started: [Text]) -> List<Wafer> {
   var groups = group_readings(maps, started)
   add_wafers(started, edit groups)
   var adds_die = List.filled(maps.size, false)
+  spec all = groups
   wafers = list_wafers(maps, groups, edit adds_die)
   if adds_die.find(false) is some(at) {
     fail Rejection { reason: "{maps[at].name}: it adds no dies, as other maps list them all" }
+  }
+
+  prove if map_rows(maps) returns rows {
+    holds_rows(all, rows)
+      and has_last_readings(wafers, rows)
+      and every map in 0..maps.size { adds_a_die(rows, map) }
+  } by {
+    if map_rows(maps) returns rows { groups_follow_rows(all, rows) }
   }
 
   wafers
@@ -110,6 +119,20 @@ type ReadingsByWafer = Map<Text, List<Reading>>
 
 spec fn holds_rows(groups: ReadingsByWafer, rows: [NumberedRow]) -> Bool {
   every name: Text { (groups.get(name) else []) == readings_of(rows, name) }
+}
+
+proof fn groups_follow_rows(groups: ReadingsByWafer, rows: [NumberedRow]) {
+  require holds_rows(groups, rows)
+  claim every each in rows { groups.has(each.row.wafer) }
+  claim every _, readings in groups {
+    every map: Int {
+      if has_own_die(readings, map) { adds_a_die(rows, map) }
+    }
+  }
+
+  prove every each in rows {
+    readings_of(rows, each.row.wafer).has(Reading { map: each.map, die: each.row.die() })
+  }
 }
 
 fn group_readings(maps: [Source], started: [Text]) -> ReadingsByWafer {
@@ -212,6 +235,12 @@ fn list_wafers(
         and is_in_order(wafer.dies)
         and groups.get(wafer.name) is some(readings)
         and are_last_readings(wafer.dies, readings)
+    }
+  }
+
+  claim adds_die.size == (old adds_die).size and every map in 0..adds_die.size {
+    if succeeds and adds_die[map] {
+      (old adds_die)[map] or any _, readings in groups { has_own_die(readings, map) }
     }
   }
 

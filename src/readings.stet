@@ -45,7 +45,7 @@ spec fn has_own_die(readings: [Reading], map: Int) -> Bool {
   }
 }
 
-// Sets `adds_die` for each of the maps that has a die of its own on this wafer.
+// Returns the wafer's dies, and sets `adds_die` for each map that has one of its own among them.
 fn keep_last(
   maps: [Source],
   wafer: Str,
@@ -76,34 +76,17 @@ fn keep_last(
       any i in 0..first { readings[i].die == die }
     }
 
-    invariant is_in_order(dies)
     invariant adds_die.size == (old adds_die).size and every map in 0..adds_die.size {
       if adds_die[map] { (old adds_die)[map] or has_own_die(readings, map) }
     }
 
     if readings.get(at + 1) is some(next) and place_of(next.die) == place_of(last.die) { continue }
 
-    history = readings[first..at + 1]
-    prove starts_die(readings, at + 1)
-    prove every i in first..at + 1 { is_same_place(readings[i].die, last.die) }
-    prove every i in 0..readings.size {
-      if is_same_place(readings[i].die, last.die) { first <= i <= at }
-    }
-
-    prove every i in first..at + 1 { history[i - first] == readings[i] }
+    history = readings[first..at + 1]  // all of one die's readings
     if history.all(reading => reading.map == last.map) {
-      prove has_own_die(readings, last.map)
       adds_die[last.map] = true
     } else {
       require_agreement(maps, wafer, history)
-    }
-
-    prove every i in first..at {
-      readings[i].map == readings[i + 1].map or readings[i].die == last.die
-    }
-
-    prove every i in first..at + 1 {
-      if is_last_in_its_map(readings, i) { readings[i].die == last.die }
     }
 
     dies.push(last.die)

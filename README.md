@@ -59,10 +59,17 @@ have the same name.
 
 | Part | Columns | |
 |-|-|-|
-| `map`, one or more, or none with a start list | `wafer,x,y,bin`, and optionally `result` | A row for each die, and at least one in each file. Bin 1 passes and any other is inked, unless `result` says `pass` or `fail` |
+| `map`, one or more, or none with a start list | `wafer,x,y,bin`, and optionally `result` | A row for each reading of a die, and at least one in each file. Bin 1 passes and any other is inked, unless `result` says `pass` or `fail` |
 | `traveler` | `step,scrapped,broken` | A row for each step, in order. The last two list wafers, with spaces between |
 | `final_test` | `good,failed`, and optionally `wafer` | One row, with the lot's totals. With a `wafer` column, a row for each wafer that had parts tested |
 | `starts`, optional | `wafer,dies` | The start list: a row for each wafer started, with up to 200 wafers and 5,000,000 dies in all |
+
+A die is its wafer, `x` and `y`. If it was probed more than once, **its last reading counts**, whether
+that's better or worse, and the earlier ones are dropped. The maps still read back with all their rows.
+
+**Put a re-probe's rows after the first ones, in the same map file.** The order of an upload's files
+means nothing, so a lot is rejected if two maps' last readings of a die differ. So is one with a map
+whose dies are all in other maps too.
 
 With a start list, a scrapped or broken wafer may have a partial map, or none. Its unmapped dies follow
 its mapped ones, with no `x`, `y` or `bin`. Any other wafer's maps need just the dies that it started.
@@ -118,9 +125,10 @@ Each step from a file's rows to a wafer's page has its own claims, which hold fo
 that step returns. Those about stored data trust the library's store and sign-in.
 
 **Lining up the files** (src/lot_files.stet). If a lot isn't rejected:
-- Each of its maps has the columns `wafer`, `x`, `y` and `bin`, and at least one row.
-- Every row of its maps becomes exactly one die, on the wafer that the row names, and there are no
+- Each of its maps has the columns `wafer`, `x`, `y` and `bin`, and a die that no other map lists.
+- Each die that its maps list is there exactly once, on the wafer that its rows name, and there are no
   other mapped dies. No wafer is there twice, and no two of its dies are in the same place.
+- A die's bin, and whether it's marked bad, are those of its last row in each map that lists it.
 - With a start list, it has just the list's wafers, each listed once, and each one's mapped and
   unmapped dies add up to its row's. Only a scrapped or broken wafer has unmapped dies, and none does
   without a list.
@@ -180,8 +188,9 @@ Picking the wafer by its name, writing the JSON and all of the CSV download are 
 
 ### Only tested
 Besides what's named above:
-- That the order of the maps doesn't matter, nor that of the rows in a map, a start list or final test,
-  and when two uploads are the same files.
+- That the order of the maps doesn't matter, nor that of different dies' rows in a map, nor that of the
+  rows in a start list or final test, and when two uploads are the same files.
+- That maps which share dies are rejected only if their order would matter, or one of them adds no dies.
 - That a lot's status and dies, as stored before there were start lists, read back the same, `by_lot`.
 - That allocated fates are spread evenly.
 - That the summary, the wafer pages and the download agree with each other and with a plain model, on
@@ -198,3 +207,5 @@ Besides what's named above:
   place of 100 GiB.
 - Size: on four cores, a lot of 2.6 million dies takes about 1 s to reconcile, and as long to download.
   A list of 5,000,000 unmapped dies takes about 10 ms to reconcile, and 1 to 3 s to download.
+- That a die with millions of readings is counted once. That allowing repeats doesn't slow down a lot
+  with none was only timed by hand.

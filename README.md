@@ -121,8 +121,8 @@ revoke any key that they may have kept.
 ## What's proved, and what's tested
 
 ### Proved
-Each step from a file's rows to a wafer's page has its own claims, which hold for any input on which
-that step returns. Those about stored data trust the library's store and sign-in.
+Each step from a file's rows to a wafer's page is proved separately, for any input on which it
+finishes. The proofs about stored data trust the library's store and sign-in.
 
 **Lining up the files** (src/lot_files.stet). If a lot isn't rejected:
 - Each of its maps has the columns `wafer`, `x`, `y` and `bin`, and a die that no other map lists.
@@ -137,8 +137,8 @@ that step returns. Those about stored data trust the library's store and sign-in
 - If final test has no `wafer` column, the lot's test counts are those in its only row. If it has one,
   each row's counts go to the wafer that it names, which is in the lot and has no other row.
 
-These start from the decoded header and rows. Decoding CSV text, a problem's words, and that good files
-are accepted, are only tested.
+Turning CSV text into a header and rows is only tested. So are the wording of a `problem`, and that
+good files aren't rejected.
 
 **Reconciling** (src/reconcile.stet):
 - Each die gets exactly one fate, and the dies started equal the sum of the five counts.
@@ -146,21 +146,21 @@ are accepted, are only tested.
   as inked just when its map marked it bad and its wafer wasn't scrapped.
 - The good and failed counts are final test's, and the unexplained count is never negative. By wafer,
   each wafer's are its own row's, or 0 if it has no row.
-- A lot is flagged just when its good and failed parts together are more than the maps allow. By wafer,
-  it's flagged just when some wafer's are, and the flag has the first such in the lot's list of wafers.
-  That the list has shorter names first is only tested.
+- A lot is flagged just when its good and failed parts outnumber its dies that were neither scrapped
+  nor inked. By wafer, it's flagged just when that's so for some wafer, and the flag names the first
+  one. That wafers go in order of name, with shorter names first, is only tested.
 
 **What's stored** (src/uploads.stet, src/worker.stet, src/decision.stet and src/bulk.stet):
 - An upload that changes anything queues its lot, asks the queue for a job, and stores its files for
   that job. It never overwrites a queued or reconciled lot, or takes a team past 20,000 lots.
 - A job reads back just those files, provided that the upload's id was new and they haven't been
   touched since.
-- What it stores is the rejection, the flag or the report that those files come to. Each wafer's
-  counts are those of its stored dies, and the wafers' counts add up to the lot's. The report is
-  `by_wafer` just when final test was.
-- It stores that only for the upload that it was added for, and changes no other lot.
-- Files and dies are only stored in a turn, which an upload or a job takes under the name of the lot's
-  own team. That the turns are fair is only tested, and the size that each asks for isn't proved.
+- The job stores the rejection, the flag or the counts that those files come to. Each wafer's counts
+  are those of its stored dies, and the wafers' counts add up to the lot's. They're marked `by_wafer`
+  just when final test was.
+- A job stores its result only for its own upload, and changes no other lot.
+- Teams take turns to save, and a lot's files and dies are only saved in its own team's turn. That the
+  turns are fair is only tested, and it isn't proved that a turn asks for the right number of bytes.
 
 Taking the files out of the form, and that the queue runs each job to its end, are only tested.
 
@@ -169,17 +169,20 @@ Taking the files out of the form, and that the queue runs each job to its end, a
 - A wafer's stored dies read back as they were. A page has the ones that were asked for, and following
   `next` gives each of them once. The unmapped ones come last, as scrapped, with no place or bin.
 
-Picking the wafer by its name, writing the JSON and all of the CSV download are only tested.
+Finding the lot or wafer that a request names is only tested. So are paging through the list of lots,
+writing the JSON, reading back an uploaded file, and all of the CSV download.
 
 **Who may do what** (src/access.stet, src/privacy.stet and src/state.stet):
 - A request can open a team's lots only if its caller is in that team or has one of its keys. That
   nobody else can add, replace or delete a lot is only tested.
-- For anyone else, looking up a lot gives the same answer or refusal whatever lots the team has. That
-  lookup is the summary, and the first step for a wafer, a download or a deletion. That the list of
-  lots and an upload give nothing away is only tested, and timing isn't checked at all.
-- For every route and job: only a lead decides who is in a team, though anyone may found or leave one.
-  A team keeps a lead, a lot belongs to the team that it's filed under, and a reconciled lot's summary
-  can be deleted but never altered. These are checked on every change too.
+- Anyone else who asks for a lot's summary gets the same reply whatever lots the team has. That the
+  other routes give nothing away is only tested, and how long a reply takes isn't checked at all.
+- Only a lead changes who is in a team, apart from someone who creates it or leaves it. A team always
+  keeps a lead, so its last one can't leave.
+- A lot belongs to the team that it's filed under. A reconciled lot's summary can be deleted, but never
+  altered.
+
+The last two hold for every route and job, and are checked on every change too.
 
 ### Checked, but not proved
 - **By the compiler:** working out a lot's result uses no clock, random number or other outside input,

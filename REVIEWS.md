@@ -32,3 +32,51 @@ other columns are given.
    README.md warns of this, but the removal's reply doesn't.
 6. **Sending a lot again doesn't mend a stored file that the disk has damaged.** The upload gets 200,
    and the file still gets 503.
+
+## 2027-01-07, at dd6c7ba
+**One bug found.** This review looked where the last one didn't. Apart from the bug, these all held on
+the built server:
+- A team of 20,000 lots: the 409, memory, a restart, and paging through them. 3,000 uploads at once.
+- Slow uploads and the ten-minute 429, a seven-minute download, and callers that hang up part way.
+- The densest lot (3.2 million dies), its longest rows, eight downloads, and 200 wafer pages at once.
+- Idempotency keys, HEAD, ranges, chunked and gzipped bodies, odd file names, and odd page bounds.
+- The program from before re-probes: the same downloads in about the same time, and its data, keys and
+  queued lots carried over after a kill.
+
+In a simulated day, a deleted lot was erased from the disk. The real 100 GiB quota is still untried.
+
+### Bug: while one team clears out old lots, its uploads keep other teams' lots waiting, and get 503
+**Input.** Team A has 5,000 reconciled lots, each with 25 maps of 100 dies, a traveler and a final test.
+A script deletes them one after another, which takes 16 s. A second after it starts, A sends a backlog
+of 100 new lots at once, each with 25 maps of 19,600 dies (5.4 MB). Meanwhile team B sends lots of 25
+maps of 4,900 dies (1.3 MB), one at a time.
+
+**Right answer.** B's lots are reconciled about as quickly as beside the same backlog with no deleting,
+where the slowest took 0.55 s. SPEC.md and rule 6 of NOTES.md say that one team's backlog mustn't keep
+another's lot waiting, and NOTES.md puts the wait at about one large change of each busy team. A's own
+uploads get 202, as it's within its quota and memory isn't short. Clearing out is what a team at its
+limit is told to do: "The team has too many lots. Delete some."
+
+**What it did.** One of B's lots took 18.7 s. Other runs, with A's old lots as above:
+
+| A's old lots | Then A uploads | B's lot | B waited | A got |
+|-|-|-|-|-|
+| None deleted | 27 MB | 3 KB | 0.14 s | 202 |
+| 1,000 just deleted, 16 at a time | 27 MB | 0.2 MB | 2.3 s | 202 |
+| 20,000 just deleted, 16 at a time | 27 MB, three times in a row | 3 KB each time | 20 s, 20 s, 16 s | 503, 503, 202 |
+| 5,000 being deleted, one at a time | 3 KB | 27 MB | 21 s | 503 |
+| 10,000 being deleted, one at a time | the backlog of 100 | 3 KB | 0.23 s | 503 for six of them |
+
+Each 503 for a single upload came after 20 s, and said "it can't be done now". Deleting alone doesn't
+do it: after the 20,000, and before A uploaded, B's lot took 0.03 s. Nor did deleting 100 lots, or 40 a
+second. No accepted lot was lost.
+
+### For the owner to decide
+Each of these follows README.md or NOTES.md, or isn't covered by them, but could hurt a user.
+1. **A wafer that's spelled two ways is counted twice.** With no start list, the rows `1,0,0,7` and
+   `01,0,0,1` reconcile as two wafers and 2 dies, not as a re-probe. So do `W1` and `w1`.
+2. **Slow uploads keep the rest of their own team out.** Four that each trickled in for 11 minutes or
+   more made the team's next uploads wait ten minutes and get 429. Other teams weren't held up. One that
+   needed 16 minutes got 504 after 15, a limit that README.md and NOTES.md don't give.
+3. **`GET /lots?from=B` gives the first page, with lot A.** `from` has to be a reply's `next`, and a
+   lot's name there is ignored without an error.

@@ -1,7 +1,7 @@
 // One team clears out old lots while it and another team upload. The disk is slow, so that freeing
 // the deleted files takes a while.
 import tasks
-import server/scenarios { set_disk_fault, wait }
+import server/scenarios { kill, set_disk_fault, start, wait }
 import ./helpers { TestTeam, maps, new_team, put_form, traveler, usual_counts, with_server }
 
 with scenarios
@@ -59,5 +59,69 @@ test "a large upload after a clear-out gets 202, and another team's lot doesn't 
     )
 
     expect own > 30s and other <= usual * 2
+  })
+}
+
+// When the team deletes, in the life of its own upload.
+table Timing      | delay: Duration {
+  before          | 0s
+  before_restart  | 0s
+  during_its_body | 500ms
+  during_its_wait | 1500ms
+  during_its_turn | 1500ms
+}
+
+test "whenever a team deletes, another team's lot takes about as long as usual" {
+  set_time_limit(3m)
+  timing = each(Timing.all)
+  (own_size, other_size) = each((LotSize.large, LotSize.small), (LotSize.small, LotSize.large))
+  with_server(() => {
+    (busy, urgent, third) = (new_team("ann"), new_team("bo"), new_team("cy"))
+    add_old_lots(busy, 10)
+    set_disk_fault(:slow(500ms))
+    usual = time_to_reconcile(urgent, "B0", other_size)
+
+    if timing is :before_restart {
+      delete_old_lots(busy, 10)
+      kill()
+      start([])
+    }
+
+    (_, _, _, other) = tasks.all(
+      () => time_to_reconcile(busy, "A1", own_size),
+      () => if timing is not :before_restart {
+        wait(timing.delay)
+        delete_old_lots(busy, 10)
+      },
+      () => if timing is :during_its_wait { _ = time_to_reconcile(third, "C1", :large) },
+      () => {
+        wait(8s)
+        time_to_reconcile(urgent, "B1", other_size)
+      },
+    )
+
+    expect other <= usual * 2
+  })
+}
+
+test "a team's upload gets 429 once it has waited ten minutes in all, and can be sent again" {
+  set_time_limit(3m)
+  with_server(() => {
+    busy = new_team("ann")
+    add_old_lots(busy, 22)
+    set_disk_fault(:slow(8s))
+    delete_old_lots(busy, 22)
+
+    // Two of these spend their ten minutes waiting for the other four.
+    began = Clock.monotonic()
+    tasks.each_index(6, n => {
+      expect upload(busy, "A{n}", :small) == 429
+      expect 10m <= Clock.monotonic() - began < 10m + 15s
+    })
+
+    // The library gives up on a sync after 10 s, so that disk was too slow to store a lot on.
+    set_disk_fault(:slow(500ms))
+    expect busy.lead.get("{busy.path}/lots").int_at("lots.size") == 0
+    expect upload(busy, "A0", :small) == 202
   })
 }

@@ -16,7 +16,7 @@
    its maps allow is flagged, and not reconciled. With final test by wafer, that goes for each wafer.
 4. The same files always give the same attribution.
 5. A lot that was accepted is never lost or left waiting, even if the server crashes.
-6. One team's backlog doesn't keep another team's lot waiting.
+6. One team's backlog doesn't keep another team's lot waiting, and nor does anything that it deletes.
 7. Nobody outside a team sees or changes its lots.
 8. No lot is reconciled while one of its map files adds no dies to it.
 9. With a start list, every die that it lists is counted exactly once, on its own wafer.
@@ -66,7 +66,9 @@
 - Wafers are listed with shorter names first, so W2 comes before W10. Dies go by y, and then by x.
 - The download is made for a spreadsheet, so a name that one would run or turn into a number, such as
   `=1+1` or `007`, has a `'` before it. A person may have eight downloads under way, and gets 429 for more.
-- Four of a team's uploads are read at once. Its others wait, and get 429 after ten minutes.
+- Four of a team's uploads are read at once, and its others wait. They also wait while the team is
+  deleting lots, and until those lots' files are freed. An upload gets 429 after ten minutes of waiting.
+- A deletion waits for any of its team's uploads that are being saved just then, and for no others.
 - Teams take turns to save uploads and results, up to 16 MiB at once. A larger one is saved alone.
   Each waits for about one large change of each busy team, however many those teams have waiting.
 - Up to four lots are reconciled at once, and at most two of one team's. The fourth worker is kept for

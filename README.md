@@ -115,6 +115,9 @@ These are under `/teams/:team`:
 | `POST /keys` | lead | `{label, password}` gets a `key`, which is shown only once |
 | `GET /keys`, `DELETE /keys/:id` | lead | |
 
+An upload waits while its team is deleting lots, and until their files are freed, which can take a
+minute after thousands of lots. It gets 429 if it has waited ten minutes. Other teams don't wait.
+
 A key belongs to its team, and outlives the lead who made it. So when someone leaves, a lead should
 revoke any key that they may have kept.
 
@@ -201,6 +204,9 @@ Besides what's named above:
 - That an accepted lot is reconciled despite crashes, power failures and disk faults.
 - That one team's backlog, or its burst of the largest uploads, doesn't hold up another team's lot,
   and how many are reconciled at once.
+- That a team's deletions don't hold up another team's lot, and that its own uploads then get 202, or
+  429 after ten minutes. slow/clear_out.py tries this with 15,000 lots, whose files take about a minute
+  to free.
 - That a start list of 5,000,000 dies comes to a few bytes to store, and that another team's lot is
   reconciled while eight downloads of such a lot are under way.
 - That a change waits for at most one large change of each busy team, with up to five such teams. This

@@ -2,7 +2,9 @@
 // the deleted files takes a while.
 import tasks
 import server/scenarios { kill, set_disk_fault, start, wait }
-import ./helpers { TestTeam, maps, new_team, put_form, traveler, usual_counts, with_server }
+import ./helpers {
+  TestTeam, maps, new_team, put_form, put_lot, traveler, usual_counts, with_server,
+}
 
 with scenarios
 
@@ -123,5 +125,23 @@ test "a team's upload gets 429 once it has waited ten minutes in all, and can be
     set_disk_fault(:slow(500ms))
     expect busy.lead.get("{busy.path}/lots").int_at("lots.size") == 0
     expect upload(busy, "A0", :small) == 202
+  })
+}
+
+test "a team's uploads and deletions that race are all carried out" {
+  with_server(() => {
+    team = new_team("ann")
+    for n in 0..3 { _ = put_lot(team.lead, team.lot("old{n}")) }
+    (statuses, _) = simulate(only: [], () => {
+      tasks.all(
+        () => tasks.map_index(3, n => put_lot(team.lead, team.lot("A{n}")).status()),
+        () => delete_old_lots(team, 3),
+      )
+    })
+
+    expect statuses == [202, 202, 202]
+    for n in 0..3 {
+      expect team.settled("A{n}").json_at("counts") == usual_counts
+    }
   })
 }

@@ -10,6 +10,7 @@ import server/slots
 import server/verbs { Verbs }
 import ./access { Viewer }
 import ./bulk
+import ./clearing
 import ./lot { FileKind, Lot, LotFile, LotFiles }
 import ./lot_files { Name }
 import ./state { database, State }
@@ -27,6 +28,9 @@ pub const file_limits = attachments.Options {
 // A team's other uploads wait with their bodies unread. Otherwise a burst would fill the memory for
 // bodies, and another team's upload would wait behind it.
 const uploads_at_once = 4
+
+// How long an upload may wait in all, for those four and for its team to finish clearing out.
+const max_wait = 10m
 
 const upload_limits = http.Options {
   max_body: 32 << 20,
@@ -58,8 +62,10 @@ fn upload(
   // This keeps a stranger out of the team's slots. The change that saves the lot checks again.
   _ = access.admit_uploader(database.state(), database.members(), caller, team)
 
-  response = slots.run_when_free("uploads of {team}", () => uploads_at_once, 10m, () => {
-    out.with_full_body(body, form => store_files(caller, team, name, form))
+  deadline = Clock.monotonic() + max_wait
+  response = slots.run_when_free("uploads of {team}", () => uploads_at_once, max_wait, () => {
+    wait_left = deadline - Clock.monotonic()  // The time that the body takes doesn't count.
+    out.with_full_body(body, form => store_when_clear(caller, team, name, form, wait_left))
   })
 
   out.send(
@@ -67,14 +73,29 @@ fn upload(
   )
 }
 
-fn store_files(caller: SignedIn<Text>, team: Str, name: Str, form: multipart.Form) -> Response {
+fn store_when_clear(
+  caller: SignedIn<Text>,
+  team: Str,
+  name: Str,
+  form: multipart.Form,
+  wait_left: Duration,
+) -> Response {
+  deadline = Clock.monotonic() + wait_left
+  loop {
+    if store_files(caller, team, name, form) is some(response) { return response }
+    clearing.wait_until_done(team, deadline)
+  }
+}
+
+// Returns none, having stored nothing, if the team is clearing out when its turn comes.
+fn store_files(caller: SignedIn<Text>, team: Str, name: Str, form: multipart.Form) -> Response? {
   // The turn is that of the team whose lot is stored.
   claim before bulk.in_turn(name_in_line, _, _) { name_in_line == team }
   claim before bulk.put_all(_, owner, _, _, _) { owner.team() == team }
 
   kinds = kinds_of(form)
   contents = form.files.map(file => file.content[..])
-  bulk.in_turn(team, contents, () => {
+  bulk.in_turn(team, contents, () => clearing.if_done(team, () => {
     attachments.create_many(
       rules.caller(caller),
       team,
@@ -94,7 +115,7 @@ fn store_files(caller: SignedIn<Text>, team: Str, name: Str, form: multipart.For
         save(edit state, edit tx, viewer, name, LotFiles { all: files }, contents)
       },
     )
-  })
+  }))
 }
 
 // Returns the kind of each of the form's files. It refuses a part that it doesn't know, since a map
@@ -221,10 +242,15 @@ fn download(
 }
 
 fn delete(caller: SignedIn<Text>, request: Request, team: Str, name: Str) -> Response {
-  database.write(request, caller, (state, _) => {
-    found = access.lot(state, caller, team, name, :delete_lot)
-    bulk.remove_all(edit state.chunks, found.upload_id)
-    state.lots.remove((team, name))
-    http.empty(204)
+  // This keeps a stranger from holding up the team's uploads. The change checks again.
+  _ = access.admit(database.state(), caller, team, :delete_lot)
+
+  clearing.between_uploads(team, () => {
+    database.write(request, caller, (state, _) => {
+      found = access.lot(state, caller, team, name, :delete_lot)
+      bulk.remove_all(edit state.chunks, found.upload_id)
+      state.lots.remove((team, name))
+      http.empty(204)
+    })
   })
 }

@@ -1,0 +1,44 @@
+// Uploads files that would reconcile to the wrong numbers, if they were taken as they look.
+import server/scenarios
+import ./helpers { TestFile, new_team, with_server }
+import ./lot_scenes { counts_at, file, problem_of, settle, totals, traveler }
+
+with scenarios
+
+fn map_with_lots(rows: [Text]) -> TestFile { file("map", ["lot,wafer,x,y,bin"] + rows) }
+
+const two_lots = "wafer W1 has rows from two lots, A and B"
+
+test "a wafer's rows from two lots aren't taken for a re-probe" {
+  with_server(() => {
+    team = new_team("ann")
+    map = map_with_lots(["A,W1,0,0,1", "A,W1,1,0,1", "B,W1,0,0,7", "B,W1,1,0,1"])
+    expect problem_of(settle(team, "A", [map, traveler(), totals(1, 0)])) == two_lots
+  })
+}
+
+test "two maps can't give one wafer different lots, in either order" {
+  with_server(() => {
+    team = new_team("ann")
+    (first, second) = (map_with_lots(["A,W1,0,0,1"]), map_with_lots(["B,W1,1,0,1"]))
+    expect problem_of(settle(team, "A", [first, second, traveler(), totals(1, 0)])) == two_lots
+    expect problem_of(settle(team, "B", [second, first, traveler(), totals(1, 0)])) == two_lots
+  })
+}
+
+test "a merged lot's wafers may name different lots, or none, and other files' lots are ignored" {
+  with_server(() => {
+    team = new_team("ann")
+    map = map_with_lots(["A,W1,0,0,7", "A,W1,0,0,1", ",W1,1,0,7", "B,W2,0,0,1"])
+    expect counts_at(settle(team, "M", [map, traveler(), totals(2, 0)]), "counts")
+      == [3, 2, 0, 1, 0, 0]
+
+    others: List<TestFile> = [
+      file("starts", ["lot,wafer,dies", "C,W1,2", "C,W2,1"]),
+      file("traveler", ["lot,step,scrapped,broken", "D,etch,,", "E,backgrind,,"]),
+      file("final_test", ["lot,wafer,good,failed", "F,W1,1,0", "F,W2,1,0"]),
+    ]
+
+    expect counts_at(settle(team, "N", [map] + others), "counts") == [3, 2, 0, 1, 0, 0]
+  })
+}

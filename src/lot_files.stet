@@ -61,6 +61,9 @@ pub fn read(sources: Sources) -> Evidence uses nothing {
     names_differ(result.wafers) and every wafer in result.wafers { is_in_order(wafer.dies) }
   }
 
+  // The harm: no lot's readings are dropped as if another lot's were a re-probe, or added to them.
+  claim if succeeds and map_rows(sources.maps) returns rows { keeps_lots_apart(rows) }
+
   // The harm: no wafer that the traveler lists is taken for whole, and no other is written off.
   claim if succeeds and rows_in<TravelerRow>(sources.traveler) returns steps {
     every name: Text {
@@ -104,11 +107,11 @@ fn open(source: Source) -> csv.Reader {
   }
 }
 
-// Returns none at the end of the file. A map's `result` is the only column that may be left out.
+// Returns none at the end of the file. Only a map's `result` and `lot` may be left out.
 fn next_row<Row: csv.Csv + Owned>(source: Source, edit reader: csv.Reader) -> Row? {
   {
     if not reader.next() { return none }
-    reader.decode<Row>(csv.RecordOptions { allow_missing: ["result"], trim_cells: true })
+    reader.decode<Row>(csv.RecordOptions { allow_missing: ["result", "lot"], trim_cells: true })
   } catch e {
     match e {
       csv.ParseError(problem) => fail Rejection { reason: "{source.name}: {problem}" }

@@ -336,6 +336,55 @@ test "maps that share dies are rejected just if their order matters or one adds 
   }
 }
 
+// What a map's `lot` cell may hold, and the lot that it names.
+table LotCell | text: Str | lot: Str {
+  empty       | ""        | ""
+  blank       | "  "      | ""
+  plain       | "A1"      | "A1"
+  spaced      | " A1 "    | "A1"
+  quoted      | "\"A1\""  | "A1"
+  lower       | "a1"      | "a1"
+  padded      | "A01"     | "A01"
+}
+
+data LotRow { is_in_second_map: Bool, wafer: WaferName, cell: LotCell, is_reprobe: Bool }
+type FewLotRows = List<LotRow> where it.size <= 8
+
+// Each map begins with a die of its own, and shares none with the other.
+fn map_of_lot_rows(rows: [LotRow], y: Int, column: Str) -> Text {
+  var text = "wafer,x,y,bin,{column}\nW1,0,{y},1,\n"
+  for at, row in rows {
+    text.add("{row.wafer.label},{if row.is_reprobe { 0 } else { at }},{y},1,{row.cell.text}\n")
+  }
+
+  text
+}
+
+test "a lot column rejects a lot just if one wafer's rows name two lots, and changes nothing else" (
+  rows: FewLotRows,
+  has_second_column: Bool,
+) {
+  first = rows.filter(row => not row.is_in_second_map)
+  second = rows.filter(row => row.is_in_second_map)
+  first_map = map_of_lot_rows(first, 0, "lot")
+  second_map = map_of_lot_rows(second, 1, if has_second_column { "LOT" } else { "lot_id" })
+
+  named = (if has_second_column { copy rows } else { copy first }).filter(row => row.cell.lot != "")
+  var problems = List<Text>()
+  for a in named {
+    for b in named.filter(b => b.wafer == a.wafer and b.cell.lot != a.cell.lot) {
+      problems.push("wafer {a.wafer.label} has rows from two lots, {a.cell.lot} and {b.cell.lot}")
+    }
+  }
+
+  if problems.is_empty() {
+    expect read_texts([first_map, second_map])
+      == read_texts([map_of_lot_rows(first, 0, "note"), map_of_lot_rows(second, 1, "note")])
+  } else {
+    expect problems.has(reason([first_map, second_map]))
+  }
+}
+
 test "a lost wafer that has no map is found, wherever it is" (draw: Draw, pick: u8) {
   var lot = draw.lot()
   unmapped = WaferName.all.first_where(name => not lot.wafers().has(name)) else return

@@ -6,7 +6,7 @@ const passing_bin = 1
 type Sorted = pass | bad
 Sorted is csv.Csv { bad as "fail" }
 
-data MapRow is csv.Csv { wafer: Name, x: i16, y: i16, bin: u16, result: Sorted? }
+data MapRow is csv.Csv { wafer: Name, x: i16, y: i16, bin: u16, result: Sorted?, lot: Text? }
 
 fn MapRow.die(self) -> Die {
   claim result.x == @x and result.y == @y and result.bin == @bin
@@ -67,6 +67,15 @@ spec fn adds_a_die(rows: [NumberedRow], map: Int) -> Bool {
           and other.row.y == own.row.y {
         other.map == map
       }
+    }
+  }
+}
+
+// No two rows of one wafer name different lots.
+spec fn keeps_lots_apart(rows: [NumberedRow]) -> Bool {
+  every a in rows {
+    every b in rows {
+      a.row.wafer != b.row.wafer or a.row.lot is none or b.row.lot is none or a.row.lot == b.row.lot
     }
   }
 }

@@ -24,6 +24,7 @@
 11. A short start list that stands for millions of dies doesn't keep another team's lot waiting.
 12. A die is counted once, however often it was probed.
 13. A lot with no repeated die gets the same answer as if repeats weren't allowed, and as quickly.
+14. No lot is reconciled with one wafer's rows from two lots.
 
 ## Other rules
 - Uploading a lot's own files again changes nothing and gets 200, whatever their names and order.
@@ -53,6 +54,8 @@
   if that's worse. An earlier row that can't be read still rejects the lot.
 - Several maps may list a die if their last readings of it have the same bin, and all pass or all fail.
   Each map needs a die that no other map lists. Otherwise the lot is rejected.
+- If a wafer's rows name two lots, the problem gives the first 64 bytes of each. A row that a re-probe
+  replaces still names its lot.
 - A lot is rejected if its traveler or final test has no rows. So is one whose final test has no `wafer`
   column and more than one row, which could be a total or a retest.
 - A stored lot keeps its result, even a rejection for a repeated die. To have the same files checked

@@ -59,7 +59,7 @@ have the same name.
 
 | Part | Columns | |
 |-|-|-|
-| `map`, one or more, or none with a start list | `wafer,x,y,bin`, and optionally `result` | A row for each reading of a die, and at least one in each file. Bin 1 passes and any other is inked, unless `result` says `pass` or `fail` |
+| `map`, one or more, or none with a start list | `wafer,x,y,bin`, and optionally `result` and `lot` | A row for each reading of a die, and at least one in each file. Bin 1 passes and any other is inked, unless `result` says `pass` or `fail` |
 | `traveler` | `step,scrapped,broken` | A row for each step, in order. The last two list wafers, with spaces between |
 | `final_test` | `good,failed`, and optionally `wafer` | One row, with the lot's totals. With a `wafer` column, a row for each wafer that had parts tested |
 | `starts`, optional | `wafer,dies` | The start list: a row for each wafer started, with up to 200 wafers and 5,000,000 dies in all |
@@ -70,6 +70,11 @@ that's better or worse, and the earlier ones are dropped. The maps still read ba
 **Put a re-probe's rows after the first ones, in the same map file.** The order of an upload's files
 means nothing, so a lot is rejected if two maps' last readings of a die differ. So is one with a map
 whose dies are all in other maps too.
+
+A lot is rejected if two rows of one wafer, in one map or in two, name different lots in a `lot` column.
+The cells are compared exactly, apart from spaces around them, and an empty one names no lot. Different
+wafers may name different lots, as in a merged lot, and none has to match the upload's name. Other
+files' `lot` columns are ignored.
 
 With a start list, a scrapped or broken wafer may have a partial map, or none. Its unmapped dies follow
 its mapped ones, with no `x`, `y` or `bin`. Any other wafer's maps need just the dies that it started.
@@ -132,6 +137,7 @@ finishes. The proofs about stored data trust the library's store and sign-in.
 - Each die that its maps list is there exactly once, on the wafer that its rows name, and there are no
   other mapped dies. No wafer is there twice, and no two of its dies are in the same place.
 - A die's bin, and whether it's marked bad, are those of its last row in each map that lists it.
+- No two rows of one wafer name different lots, in one map or in two.
 - With a start list, it has just the list's wafers, each listed once, and each one's mapped and
   unmapped dies add up to its row's. Only a scrapped or broken wafer has unmapped dies, and none does
   without a list.

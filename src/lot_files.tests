@@ -336,6 +336,12 @@ test "maps that share dies are rejected just if their order matters or one adds 
   }
 }
 
+test "long lots are compared whole, and cut short in a problem" {
+  long = "x".repeat(64)
+  expect reason(["lot,wafer,x,y,bin\n{long}1,W1,0,0,1\n{long}2,W1,0,0,1\n"])
+    == "wafer W1 has rows from two lots, {long} and {long}"
+}
+
 // What a map's `lot` cell may hold, and the lot that it names.
 table LotCell | text: Str | lot: Str {
   empty       | ""        | ""

@@ -93,6 +93,7 @@ fn read_maps(maps: [Source], started: [Text]) -> List<Wafer> {
   }
 
   claim if succeeds and map_rows(maps) returns rows { has_last_readings(result, rows) }
+  claim if succeeds and map_rows(maps) returns rows { keeps_lots_apart(rows) }
   claim if succeeds and map_rows(maps) returns rows {
     every map in 0..maps.size { adds_a_die(rows, map) }
   }
@@ -146,16 +147,18 @@ proof fn groups_follow_rows(groups: ReadingsByWafer, rows: [NumberedRow]) {
 
 fn group_readings(maps: [Source], started: [Text]) -> ReadingsByWafer {
   claim if succeeds and map_rows(maps) returns rows { holds_rows(result, rows) }
+  claim if succeeds and map_rows(maps) returns rows { keeps_lots_apart(rows) }
   claim if succeeds { maps.all(is_map) and maps.all(has_dies) }
 
-  var groups = ReadingsByWafer()
+  var groups = ReadingsByWafer(), lots = LotsByWafer()
   for at, source in maps {
     invariant if map_rows(maps) returns _ {
       holds_rows(groups, map_rows.given(maps).after(at).rows)
+        and holds_lots(lots, map_rows.given(maps).after(at).rows)
     }
 
     require_map_columns(source)
-    add_map(source, u16(at), started, edit groups)
+    add_map(source, u16(at), started, edit groups, edit lots)
   }
 
   groups
@@ -179,16 +182,22 @@ spec fn has_gained(now: ReadingsByWafer, before: ReadingsByWafer, rows: [Numbere
   }
 }
 
-fn add_map(source: Source, map: MapNumber, started: [Text], edit groups: ReadingsByWafer) {
+fn add_map(
+  source: Source,
+  map: MapNumber,
+  started: [Text],
+  edit groups: ReadingsByWafer,
+  edit lots: LotsByWafer,
+) {
   claim if succeeds and rows_in<MapRow>(source) returns rows {
-    has_gained(groups, old groups, numbered(rows, map))
+    has_gained(groups, old groups, numbered(rows, map)) and holds_lots(lots, numbered(rows, map))
   }
 
-  claim if succeeds { has_dies(source) }
+  claim if succeeds { has_dies(source) and keeps_lots(lots, old lots) }
 
   var reader = open(source), done = 0
   while next_row<MapRow>(source, edit reader) is some(row) {
-    invariant done >= 0
+    invariant done >= 0 and keeps_lots(lots, old lots)
     invariant if rows_in<MapRow>(source) returns _ {
       identical(reader, rows_in<MapRow>.given(source).after(done).reader)
         and has_gained(
@@ -196,10 +205,12 @@ fn add_map(source: Source, map: MapNumber, started: [Text], edit groups: Reading
           old groups,
           numbered(rows_in<MapRow>.given(source).after(done).rows, map),
         )
+        and holds_lots(lots, numbered(rows_in<MapRow>.given(source).after(done).rows, map))
     }
 
     done += 1
     add_reading(row, map, started, edit groups)
+    add_lot(row, edit lots)
   }
 
   if done == 0 { fail Rejection { reason: "{source.name}: it has no dies" } }
@@ -219,6 +230,31 @@ fn too_many_wafers(mapped: [Text], started: [Text]) -> Rejection {
   }
 
   Rejection { reason: "the maps have more than {max_wafers} wafers" }
+}
+
+// The lot of each wafer that has a row that names one.
+type LotsByWafer = Map<Text, Text>
+
+spec fn holds_lots(lots: LotsByWafer, rows: [NumberedRow]) -> Bool {
+  every each in rows {
+    each.row.lot is none or lots.get(each.row.wafer) == each.row.lot
+  }
+}
+
+spec fn keeps_lots(now: LotsByWafer, before: LotsByWafer) -> Bool {
+  every wafer, lot in before { now.get(wafer) == lot }
+}
+
+fn add_lot(row: MapRow, edit lots: LotsByWafer) {
+  claim keeps_lots(lots, old lots)
+  claim if succeeds { row.lot is none or lots.get(row.wafer) == row.lot }
+
+  lot = row.lot else return
+  earlier = lots.get_or_insert_by(row.wafer, () => lot)
+  if earlier != lot {
+    names = [earlier.first_bytes(64), lot.first_bytes(64)].sorted().join(" and ")
+    fail Rejection { reason: "wafer {row.wafer} has rows from two lots, {names}" }
+  }
 }
 
 fn add_wafers(names: [Text], edit groups: ReadingsByWafer) {

@@ -1,7 +1,7 @@
 // Uploads files that would reconcile to the wrong numbers, if they were taken as they look.
 import server/scenarios
 import ./helpers { TestFile, new_team, with_server }
-import ./lot_scenes { counts_at, file, problem_of, settle, totals, traveler }
+import ./lot_scenes { counts_at, file, problem_of, settle, starts, totals, traveler }
 
 with scenarios
 
@@ -40,5 +40,34 @@ test "a merged lot's wafers may name different lots, or none, and other files' l
     ]
 
     expect counts_at(settle(team, "N", [map] + others), "counts") == [3, 2, 0, 1, 0, 0]
+  })
+}
+
+fn map_of(rows: [Text]) -> TestFile { file("map", ["wafer,x,y,bin"] + rows) }
+
+fn named_alike(first: Str, second: Str) -> Text {
+  "wafers {first} and {second} differ only in case or leading zeros, so they may be one wafer"
+}
+
+test "a wafer that's spelled two ways isn't counted twice" {
+  other = each("w1", "W01", "w01")
+  with_server(() => {
+    files = [map_of(["W1,0,0,7", "{other},0,0,7"]), traveler("etch,W1,"), totals(0, 0)]
+    expect problem_of(settle(new_team("ann"), "A", files)) == named_alike("W1", other)
+  })
+}
+
+test "a start list can't spell a wafer two ways" {
+  with_server(() => {
+    files = [starts(["1,4", "01,4"]), traveler("etch,1 01,"), totals(0, 0)]
+    expect problem_of(settle(new_team("ann"), "A", files)) == named_alike("1", "01")
+  })
+}
+
+test "names that differ in any other way are different wafers" {
+  with_server(() => {
+    map = map_of(["1", "W1", "W10", "W11", "W100", "W101"].map(name => "{name},0,0,1"))
+    expect counts_at(settle(new_team("ann"), "A", [map, traveler(), totals(6, 0)]), "counts")
+      == [6, 6, 0, 0, 0, 0]
   })
 }

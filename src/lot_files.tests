@@ -391,6 +391,70 @@ test "a lot column rejects a lot just if one wafer's rows name two lots, and cha
   }
 }
 
+// A wafer's name is made of these, so that what it stands for is known without reading it.
+table Letters | text: Str | meaning: Str {
+  absent      | ""        | ""
+  upper       | "W"       | "w"
+  lower       | "w"       | "w"
+  other       | "x."      | "x."
+}
+
+table Digits | text: Str | meaning: Str {
+  absent     | ""        | ""
+  zero       | "0"       | "0"
+  zeros      | "000"     | "0"
+  one        | "1"       | "1"
+  padded_one | "01"      | "1"
+  ten        | "10"      | "10"
+  padded_ten | "0010"    | "10"
+  eleven     | "11"      | "11"
+  inner_zero | "101"     | "101"
+}
+
+data Spelling { letters: Letters, digits: Digits, after_dash: Digits?, is_mapped: Bool }
+type FewSpellings = List<Spelling> where 1 <= it.size <= 6
+
+fn Spelling.name(self) -> Text {
+  "{@letters.text}{@digits.text}" + (@after_dash.map(digits => "-{digits.text}") else "")
+}
+
+fn Spelling.meaning(self) -> (Text, Text, Text?) {
+  (@letters.meaning, @digits.meaning, @after_dash.map(digits => copy digits.meaning))
+}
+
+test "a lot is rejected just if two of its wafers' names differ only in case or leading zeros" (
+  drawn: FewSpellings,
+) {
+  var wafers = List<Spelling>()
+  for wafer in drawn {
+    is_nameless = wafer.letters is :absent and wafer.digits is :absent
+    if not is_nameless and wafers.all(other => other.name() != wafer.name()) { wafers.push(wafer) }
+  }
+
+  if wafers.is_empty() { return }
+  names = wafers.map(wafer => wafer.name())
+  maps = wafers.filter(wafer => wafer.is_mapped).map(wafer => "wafer,x,y,bin\n{wafer.name()},0,0,1")
+  files = maps.map(map => map[..])
+  problem = if maps.size == wafers.size and each(false, true) {
+    reason(files)
+  } else {
+    reason_with_list(names.map(name => "{name},1"), files, lost: names.join(" "))
+  }
+
+  var pairs = List<Text>()
+  for a in wafers {
+    for b in wafers.filter(b => b.name() != a.name() and b.meaning() == a.meaning()) {
+      pairs.push("wafers {a.name()} and {b.name()} differ only in ")
+    }
+  }
+
+  if pairs.is_empty() {
+    expect problem == "accepted"
+  } else {
+    expect pairs.any(pair => problem.starts_with(pair))
+  }
+}
+
 test "a lost wafer that has no map is found, wherever it is" (draw: Draw, pick: u8) {
   var lot = draw.lot()
   unmapped = WaferName.all.first_where(name => not lot.wafers().has(name)) else return

@@ -25,6 +25,8 @@
 12. A die is counted once, however often it was probed.
 13. A lot with no repeated die gets the same answer as if repeats weren't allowed, and as quickly.
 14. No lot is reconciled with one wafer's rows from two lots.
+15. No lot is reconciled with two wafers whose names differ only in case, in the leading zeros of a
+    run of digits, or in both.
 
 ## Other rules
 - Uploading a lot's own files again changes nothing and gets 200, whatever their names and order.
@@ -63,6 +65,7 @@
 - A form's part that has an empty file name and no content is a file input left empty, and is ignored.
 - A lot's or a wafer's name is 1 to 64 ASCII letters, digits, `.`, `_` or `-`, and starts with a
   letter or a digit. Case matters. An upload under any other name gets 404.
+- A run of zeros is still a number, so wafers `W0` and `W00` are named alike, but `W` and `W0` aren't.
 - A lot has at most 200 wafers and 200 map files. Coordinates run from -32768 to 32767, and bins from
   0 to 65535. A step's name has at most 200 characters, and a file's at most 255 bytes.
 - A map's `result` is `pass` or `fail` in lower case, or is empty. Anything else rejects the lot.

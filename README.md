@@ -76,6 +76,10 @@ The cells are compared exactly, apart from spaces around them, and an empty one 
 wafers may name different lots, as in a merged lot, and none has to match the upload's name. Other
 files' `lot` columns are ignored.
 
+A wafer's name has to match exactly from file to file. A lot is rejected if two of its wafers, mapped or
+only in its start list, have names that differ only in case, in the leading zeros of a run of digits, or
+in both, as `W1` and `w01` do. **Any other spellings, such as `W1` and `1`, are two wafers.**
+
 With a start list, a scrapped or broken wafer may have a partial map, or none. Its unmapped dies follow
 its mapped ones, with no `x`, `y` or `bin`. Any other wafer's maps need just the dies that it started.
 
@@ -138,6 +142,8 @@ finishes. The proofs about stored data trust the library's store and sign-in.
   other mapped dies. No wafer is there twice, and no two of its dies are in the same place.
 - A die's bin, and whether it's marked bad, are those of its last row in each map that lists it.
 - No two rows of one wafer name different lots, in one map or in two.
+- No two of its wafers have the same plain spelling. That this is the name in lower case and without
+  leading zeros is only tested.
 - With a start list, it has just the list's wafers, each listed once, and each one's mapped and
   unmapped dies add up to its row's. Only a scrapped or broken wafer has unmapped dies, and none does
   without a list.

@@ -1,5 +1,5 @@
 // Reads a lot's CSV files and lines them up. README.md describes their columns.
-part final_test, readings, start_list, traveler, wafer_maps
+part final_test, readings, spellings, start_list, traveler, wafer_maps
 
 import csv
 import ./reconcile { Die, Evidence, FinalTest, PartsByWafer, Scrap, ScrapCause, Tested, Wafer }
@@ -61,6 +61,8 @@ pub fn read(sources: Sources) -> Evidence uses nothing {
     names_differ(result.wafers) and every wafer in result.wafers { is_in_order(wafer.dies) }
   }
 
+  claim if succeeds { are_spelled_apart(result.wafers) }
+
   // The harm: no lot's readings are dropped as if another lot's were a re-probe, or added to them.
   claim if succeeds and map_rows(sources.maps) returns rows { keeps_lots_apart(rows) }
 
@@ -74,6 +76,7 @@ pub fn read(sources: Sources) -> Evidence uses nothing {
 
   starts = sources.starts.map(read_starts)
   var wafers = read_maps(sources.maps, starts?.keys() else [])
+  require_spelled_apart(wafers)
   absence = if starts is none { "has no map" } else { "isn't in the start list" }
   apply_traveler(sources.traveler, absence, edit wafers)
   if starts is some(listed) { apply_starts(listed, edit wafers) }

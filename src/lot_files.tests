@@ -236,7 +236,7 @@ test "coordinates, bins and names are read up to their limits, and no further" {
     .starts_with("map.csv: ")
 
   expect reason([one_die + "9a.B_-".pad_end(64, 'c') + ",0,0,1"]) == "accepted"
-  expect reason([one_die + "w1,0,0,1"]) == "accepted"
+  expect reason([one_die + "w2,0,0,1"]) == "accepted"
   for name in ["c".repeat(65), ".a", "a/b", "a b", "é"] {
     expect reason(["{one_die}{name},0,0,1"]).starts_with("map.csv: wafer: ")
   }
@@ -389,6 +389,11 @@ test "a lot column rejects a lot just if one wafer's rows name two lots, and cha
   } else {
     expect problems.has(reason([first_map, second_map]))
   }
+}
+
+test "a mapped wafer and a listed one that are spelled alike are both named" {
+  expect reason_with_list(["W1,1", "w02,1"], lost: each("", "w02"))
+    .starts_with("wafers W2 and w02 differ only in ")
 }
 
 // A wafer's name is made of these, so that what it stands for is known without reading it.

@@ -4,7 +4,7 @@
 // In the order that wafers are listed.
 pub table WaferName | label: Str {
   upper_2           | "W2"
-  lower_2           | "w2"
+  lower_3           | "w3"
   upper_10          | "W10"
   upper_11          | "W11"
 }

@@ -71,3 +71,27 @@ test "names that differ in any other way are different wafers" {
       == [6, 6, 0, 0, 0, 0]
   })
 }
+
+test "an invisible space doesn't hide a map's result column" {
+  column = each("result\u{a0}", "\u{200b}result")
+  with_server(() => {
+    map = file("map", ["wafer,x,y,bin,{column}", "W1,0,0,1,fail", "W1,1,0,1,pass"])
+    expect counts_at(settle(new_team("ann"), "A", [map, traveler(), totals(1, 0)]), "counts")
+      == [2, 1, 0, 1, 0, 0]
+  })
+}
+
+test "an invisible space doesn't hide final test's wafer column, but another name is ignored" {
+  with_server(() => {
+    team = new_team("ann")
+    others = [map_of(["W1,0,0,1", "W1,1,0,1", "W2,0,0,1"]), traveler()]
+    flagged =
+      settle(team, "A", others + [file("final_test", ["wafer\u{a0},good,failed", "W2,3,0"])])
+    expect flagged.text_at("status") == "flagged" and flagged.text_at("flag.wafer") == "W2"
+    expect flagged.text_at("flag.reason") == "too_many_good" and flagged.int_at("flag.allowed") == 1
+
+    by_lot = settle(team, "B", others + [file("final_test", ["wafer_id,good,failed", "W2,3,0"])])
+    expect counts_at(by_lot, "counts") == [3, 3, 0, 0, 0, 0]
+    expect by_lot.text_at("test_counts") == "by_lot"
+  })
+}

@@ -460,6 +460,47 @@ test "a lot is rejected just if two of its wafers' names differ only in case or 
   }
 }
 
+// Puts up to three spaces, of any kinds, on each side of each name in the file's header.
+fn pad_header(text: Str, edit rng: random.Rng) -> Text {
+  spaces = [" ", "\t", "\u{a0}", "\u{200b}"]
+  (header, rows) = text.cut('\n')
+  var names = List<Text>()
+  for name in header.split(',') {
+    sides = List.filled_by(2, _ => List.filled_by(rng.below(4), _ => spaces[rng.below(4)]).join(""))
+    names.push("{sides[0]}{name}{sides[1]}")
+  }
+
+  "{names.join(",")}\n{rows else ""}"
+}
+
+test "spaces around the columns' names, seen or not, change nothing in any file" (
+  draw: Draw,
+  additions: Additions,
+  seed: u32,
+) {
+  lot = draw.lot_with(additions)
+  var rng = random.new(seed)
+  maps = lot.maps().map(map => pad_header(map, edit rng))
+  traveler = pad_header(lot.traveler(), edit rng)
+  final_test = pad_header(lot.final_test(), edit rng)
+  starts = lot.start_list().map(list => pad_header(list, edit rng))
+  expect read_texts(maps.map(map => map[..]), traveler, final_test, starts) == read_model(lot)
+
+  two_lots = pad_header("lot,wafer,x,y,bin\nA,W1,0,0,1\nB,W1,0,0,1\n", edit rng)
+  expect reason([two_lots]) == "wafer W1 has rows from two lots, A and B"
+}
+
+test "a column whose name has any other character, or a space inside it, is still ignored" {
+  name =
+    each("result_", "res\u{a0}ult", "res\u{200b}ult", "result\u{2003}", "\u{200c}result", "\u{a0}")
+  expect read_texts(["wafer,x,y,bin,{name}\nW1,0,0,1,fail\n"]) == read_texts([one_die])
+}
+
+test "two columns that differ only by a space have the same name" {
+  expect reason(["wafer,x,y,bin,result,result{each("\u{a0}", "\u{200b}")}\nW1,0,0,1,pass,fail\n"])
+    == reason(["wafer,x,y,bin,result,result \nW1,0,0,1,pass,fail\n"])
+}
+
 test "a lost wafer that has no map is found, wherever it is" (draw: Draw, pick: u8) {
   var lot = draw.lot()
   unmapped = WaferName.all.first_where(name => not lot.wafers().has(name)) else return

@@ -54,8 +54,9 @@ parts are W1's, and each of W4's four dies is just `{"fate":"scrapped","basis":"
 ## A lot's files
 
 An upload is a multipart form of up to 32 MiB. Each file is UTF-8 CSV with a header row. The columns
-may be in any order and any case, and others are ignored. There may be up to 1,000, and no two may
-have the same name.
+may be in any order and any case, and others are ignored. Spaces around a column's name are dropped,
+and so are no-break (U+00A0) and zero-width (U+200B) ones. There may be up to 1,000 columns, and no two
+may have the same name.
 
 | Part | Columns | |
 |-|-|-|

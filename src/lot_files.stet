@@ -102,11 +102,21 @@ fn open(source: Source) -> csv.Reader {
   text = source.content.utf8() else fail Rejection { reason: "{source.name}: it isn't UTF-8 text" }
   {
     var reader = csv.named_reader(text, ',', max_cells: max_columns)
-    reader.rename_columns(name => name.trim().lower_ascii())
+    reader.rename_columns(name => trim_spaces(name).lower_ascii())
     if reader.names.is_empty() { fail Rejection { reason: "{source.name}: it's empty" } }
     reader
   } catch csv.ParseError(problem) {
     fail Rejection { reason: "{source.name}: {problem}" }
+  }
+}
+
+// Drops no-break and zero-width spaces too, which nobody could see in a header.
+fn trim_spaces(name: Str) -> Str {
+  var rest = name
+  loop {
+    size = rest.size
+    for space in ["\u{a0}", "\u{200b}"] { rest = rest.trim().trim_prefix(space).trim_suffix(space) }
+    if rest.size == size { return rest }
   }
 }
 

@@ -128,6 +128,9 @@ These are under `/teams/:team`:
 An upload waits while its team is deleting lots, and until their files are freed, which can take a
 minute after thousands of lots. It gets 429 if it has waited ten minutes. Other teams don't wait.
 
+**An upload that takes over 15 minutes gets 504.** That counts its waits as well as sending its files.
+It's safe to send it again.
+
 A key belongs to its team, and outlives the lead who made it. So when someone leaves, a lead should
 revoke any key that they may have kept.
 
@@ -225,8 +228,8 @@ Besides what's named above:
 - That a change waits for at most one large change of each busy team, with up to five such teams. This
   is tried on the turns alone, in simulated time. The whole server is tried with one busy team.
 - Which routes each role and key may call within a team.
-- The 429s for uploads and downloads, and the quota, which is tried with room for two small lots in
-  place of 100 GiB.
+- The 429s for uploads and downloads, the 504, and the quota, which is tried with room for two small
+  lots in place of 100 GiB.
 - Size: on four cores, a lot of 2.6 million dies takes about 1 s to reconcile, and as long to download.
   A list of 5,000,000 unmapped dies takes about 10 ms to reconcile, and 1 to 3 s to download.
 - That a die with millions of readings is counted once. That allowing repeats doesn't slow down a lot

@@ -145,3 +145,22 @@ test "a team's uploads and deletions that race are all carried out" {
     }
   })
 }
+
+test "the time that a body takes isn't waiting, but counts toward the upload's 15 minutes" {
+  set_time_limit(3m)
+  with_server(() => {
+    team = new_team("ann")
+    add_old_lots(team, 8)
+    patient = team.lead.with_timeout(20m)
+    (reply, _) = tasks.all(
+      () => put_lot(patient.with_slow_body(14m), team.lot("A1")),
+      () => {
+        wait(13m + 50s)
+        set_disk_fault(:slow(4s))
+        delete_old_lots(team, 8)
+      },
+    )
+
+    expect reply.status() == 504 and team.lead.get(team.lot("A1")).status() == 404
+  })
+}

@@ -124,3 +124,17 @@ test "a team's fifth upload waits for one of four, and gets 429 after ten minute
     expect slow == [202, 202, 202, 202]
   })
 }
+
+test "an upload may take 15 minutes, and gets 504 after that" {
+  set_time_limit(2m)
+  with_server(() => {
+    team = new_team("ann")
+    patient = team.lead.with_timeout(20m)
+    statuses = tasks.map([14m + 50s, 15m + 10s], time => {
+      put_lot(patient.with_slow_body(time), team.lot("A{time.seconds()}")).status()
+    })
+
+    expect statuses == [202, 504]
+    expect team.lead.get("{team.path}/lots").int_at("lots.size") == 1
+  })
+}

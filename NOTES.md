@@ -1,13 +1,5 @@
 # Notes
 
-## Open questions
-- **Should a re-probe that's in a map file of its own count?** The last reading in the upload should
-  count, but files are the same files in any order (rule 4), and each map has to add dies (rule 8).
-  So a lot is still rejected if two maps' last readings of a die differ, or if all of one map's dies
-  are in other maps too. The remedy is to append the re-probe's rows to the first map. To accept such
-  a file, the order of the maps would have to be part of "the same files", and rule 8 would have to
-  let a map only change readings.
-
 ## Rules that must always hold
 1. Every die that a lot started is counted exactly once: as good, scrapped, inked, failed at test or
    unexplained.
@@ -55,7 +47,8 @@
 - A die is its wafer, `x` and `y`. Its last row alone gives its bin and says whether it's inked, even
   if that's worse. An earlier row that can't be read still rejects the lot.
 - Several maps may list a die if their last readings of it have the same bin, and all pass or all fail.
-  Each map needs a die that no other map lists. Otherwise the lot is rejected.
+  Each map needs a die that no other map lists. Otherwise the lot is rejected, even if that map is a
+  re-probe in a file of its own.
 - If a wafer's rows name two lots, the problem gives the first 64 bytes of each. A row that a re-probe
   replaces still names its lot.
 - A lot is rejected if its traveler or final test has no rows. So is one whose final test has no `wafer`

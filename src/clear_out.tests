@@ -164,3 +164,29 @@ test "the time that a body takes isn't waiting, but counts toward the upload's 1
     expect reply.status() == 504 and team.lead.get(team.lot("A1")).status() == 404
   })
 }
+
+test "a deletion waits for an upload of its team's that's being saved, and for no other" {
+  with_server(() => {
+    (team, other) = (new_team("ann"), new_team("bo"))
+    for each_team in [team, other] { _ = put_lot(each_team.lead, each_team.lot("old0")) }
+    set_disk_fault(:slow(500ms))
+
+    var parts: List<(Str, Str)> = [("traveler", traveler), ("final_test", "good,failed\n0,0\n")]
+    for _ in 0..20 { parts.push(("map", maps)) }
+    _ = tasks.all(
+      () => put_form(team.lead, team.lot("saving"), parts),
+      () => put_lot(team.lead.with_timeout(2m).with_slow_body(1m), team.lot("sending")),
+      () => {
+        wait(1s)
+        delete_old_lots(team, 1)
+        expect team.lead.get(team.lot("saving")).status() == 200
+        expect team.lead.get(team.lot("sending")).status() == 404
+      },
+      () => {
+        wait(1s)
+        delete_old_lots(other, 1)
+        expect team.lead.get(team.lot("saving")).status() == 404
+      },
+    )
+  })
+}

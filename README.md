@@ -146,8 +146,8 @@ finishes. The proofs about stored data trust the library's store and sign-in.
   other mapped dies. No wafer is there twice, and no two of its dies are in the same place.
 - A die's bin, and whether it's marked bad, are those of its last row in each map that lists it.
 - No two rows of one wafer name different lots, in one map or in two.
-- No two of its wafers have the same plain spelling. That this is the name in lower case and without
-  leading zeros is only tested.
+- No two of its wafers have the same name once case and leading zeros are dropped. Dropping them is
+  only tested.
 - With a start list, it has just the list's wafers, each listed once, and each one's mapped and
   unmapped dies add up to its row's. Only a scrapped or broken wafer has unmapped dies, and none does
   without a list.

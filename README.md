@@ -83,6 +83,7 @@ in both, as `W1` and `w01` do. **Any other spellings, such as `W1` and `1`, are 
 
 With a start list, a scrapped or broken wafer may have a partial map, or none. Its unmapped dies follow
 its mapped ones, with no `x`, `y` or `bin`. Any other wafer's maps need just the dies that it started.
+Without a list, a scrapped or broken wafer that has no map rejects the lot.
 
 A lot's `status` is `queued`, and then one of these:
 - `reconciled`, with `counts` for the lot and for each wafer. `test_counts` is `by_wafer` if final
@@ -125,7 +126,8 @@ These are under `/teams/:team`:
 | `POST /keys` | lead | `{label, password}` gets a `key`, which is shown only once |
 | `GET /keys`, `DELETE /keys/:id` | lead | |
 
-An upload waits while its team is deleting lots, and until their files are freed, which can take a
+Four of a team's uploads are read at once, and its others wait. Teams then take turns to save them. An
+upload also waits while its team is deleting lots, and until their files are freed, which can take a
 minute after thousands of lots. It gets 429 if it has waited ten minutes. Other teams don't wait.
 
 **An upload that takes over 15 minutes gets 504.** That counts its waits as well as sending its files.

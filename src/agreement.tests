@@ -2,8 +2,9 @@
 import csv
 import json { Json }
 import server/scenarios { Reply }
-import ./helpers { TestTeam, new_team, put_form, with_server }
+import ./helpers { TestTeam, fates, new_team, with_server }
 import ./model { Additions, Draw, ModelFlag, ModelLot, WaferName }
+import ./test_files { TestFile, raw_file }
 
 with scenarios
 
@@ -15,7 +16,7 @@ type PageSize = Int where 1 <= it <= 4
 
 fn counts_of(dies: [ShownDie]) -> Text {
   var counts = json.object().put("started", dies.size)
-  for fate in ["good", "scrapped", "inked", "failed", "unexplained"] {
+  for fate in fates {
     counts = counts.put(fate, dies.count(die => die.fate == fate))
   }
 
@@ -102,17 +103,17 @@ fn check_flagged(team: TestTeam, flag: ModelFlag, summary: Reply) {
 }
 
 fn check_lot(lot: ModelLot, limit: Int) {
-  (maps, final_test, traveler) = (lot.maps(), lot.final_test(), lot.traveler())
-  start_list = lot.start_list()
-  var parts: List<(Str, Str)> = [("final_test", final_test), ("traveler", traveler)]
-  if maps.get(0) is some(first) { parts.insert(0, ("map", first)) }
-  if maps.get(1) is some(second) { parts.push(("map", second)) }
-  if start_list is some(list) { parts.push(("starts", list)) }
+  maps = lot.maps().map(map => raw_file("map", map))
+  var files: List<TestFile> = [
+    raw_file("final_test", lot.final_test()),
+    raw_file("traveler", lot.traveler()),
+  ]
+  if maps.get(0) is some(first) { files.insert(0, first) }
+  if maps.get(1) is some(second) { files.push(second) }
+  if lot.start_list() is some(list) { files.push(raw_file("starts", list)) }
   with_server(() => {
     team = new_team("ann")
-    _ = put_form(team.lead, team.lot("A1"), parts)
-
-    summary = team.settled("A1")
+    summary = team.settle("A1", files)
     if lot.flag() is some(flag) { return check_flagged(team, flag, summary) }
     check_reconciled(team, lot, summary, limit)
   })

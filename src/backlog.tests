@@ -1,8 +1,9 @@
 import system
 import tasks
 import server/scenarios { becomes_true, day, kill, set_disk_fault, start, wait }
-import ./helpers { TestTeam, new_team, put_lot, usual_counts }
+import ./helpers { TestTeam, new_team, put_lot }
 import ./main as service
+import ./test_files { usual_counts }
 
 with scenarios
 

@@ -1,27 +1,16 @@
 // Uploads lots whose files say what each wafer started or ended with.
 import json
 import server/scenarios { Reply }
-import ./helpers { TestFile, TestTeam, new_team, with_server }
-import ./lot_scenes {
-  counts_at, download, fates, file, no_place, problem_of, settle, starts, tested, totals, traveler,
-  upload,
-}
+import ./helpers { TestTeam, counts_at, fates, new_team, no_place, problem_of, with_server }
+import ./test_files { TestFile, plain_maps, starts, tested, totals, traveler }
 
 with scenarios
-
-// Three of each wafer's four dies pass.
-fn maps_of(wafers: [Str]) -> List<TestFile> {
-  wafers.map(wafer => {
-    rows = ["0,0,1", "1,0,1", "0,1,1", "1,1,7"].map(die => "{wafer},{die}")
-    file("map", ["wafer,x,y,bin"] + rows)
-  })
-}
 
 test "each wafer has its own row's parts, and one with no row had none tested" {
   with_server(() => {
     team = new_team("ann")
-    files = maps_of(["W1", "W2", "W10"]) + [traveler(), tested(["W2,1,0", "W1,2,1"])]
-    summary = settle(team, "D", files)
+    files = plain_maps(["W1", "W2", "W10"]) + [traveler(), tested(["W2,1,0", "W1,2,1"])]
+    summary = team.settle("D", files)
     expect summary.text_at("test_counts") == "by_wafer"
     expect counts_at(summary, "counts") == [12, 3, 0, 3, 1, 5]
     expect counts_at(summary, "wafers.0.counts") == [4, 2, 0, 1, 1, 0]
@@ -29,7 +18,7 @@ test "each wafer has its own row's parts, and one with no row had none tested" {
     expect counts_at(summary, "wafers.2.counts") == [4, 0, 0, 1, 0, 3]
 
     for at, wafer in ["W1", "W2", "W10"] {
-      rows = download(team, "D").filter(row => row.starts_with("D,{wafer},"))
+      rows = team.download("D").filter(row => row.starts_with("D,{wafer},"))
       expect [rows.size] + fates.map(fate => rows.count(row => row.contains(",{fate},")))
         == counts_at(summary, "wafers.{at}.counts")
     }
@@ -39,13 +28,13 @@ test "each wafer has its own row's parts, and one with no row had none tested" {
 test "the first wafer with too many parts flags its lot, even if the totals fit" {
   with_server(() => {
     team = new_team("ann")
-    maps = maps_of(["W1", "W2", "W10"])
-    summary = settle(team, "E", maps + [traveler(), tested(["W10,4,0", "W2,2,2", "W1,0,0"])])
+    maps = plain_maps(["W1", "W2", "W10"])
+    summary = team.settle("E", maps + [traveler(), tested(["W10,4,0", "W2,2,2", "W1,0,0"])])
     expect summary.text_at("status") == "flagged"
     expect summary.json_at("flag")
       == `{"reason":"too_many_tested","allowed":3,"final_test":{"good":2,"failed":2},"wafer":"W2"}`
 
-    scrapped = settle(team, "E", maps + [traveler("etch,W1,"), tested(["W1,1,0"])])
+    scrapped = team.settle("E", maps + [traveler("etch,W1,"), tested(["W1,1,0"])])
     expect scrapped.text_at("status") == "flagged"
     expect scrapped.json_at("flag")
       == `{"reason":"too_many_good","allowed":0,"final_test":{"good":1,"failed":0},"wafer":"W1"}`
@@ -55,10 +44,10 @@ test "the first wafer with too many parts flags its lot, even if the totals fit"
 test "a row for a wafer that isn't in the lot, or a second row, rejects it before any flag" {
   with_server(() => {
     team = new_team("ann")
-    others = maps_of(["W1", "W2", "W10"]) + [traveler()]
-    expect problem_of(settle(team, "E", others + [tested(["W1,9,0", "TOTAL,9,0"])]))
+    others = plain_maps(["W1", "W2", "W10"]) + [traveler()]
+    expect problem_of(team.settle("E", others + [tested(["W1,9,0", "TOTAL,9,0"])]))
       == "final_test.csv: wafer TOTAL isn't in the lot"
-    expect problem_of(settle(team, "E", others + [tested(["W1,1,0", "W1,1,0"])]))
+    expect problem_of(team.settle("E", others + [tested(["W1,1,0", "W1,1,0"])]))
       == "final_test.csv: wafer W1 has more than one row"
   })
 }
@@ -66,10 +55,10 @@ test "a row for a wafer that isn't in the lot, or a second row, rejects it befor
 test "only a reconciled lot says how final test was counted, and the list of lots does too" {
   with_server(() => {
     team = new_team("ann")
-    others = maps_of(["W1"]) + [traveler()]
-    expect settle(team, "A", others + [totals(2, 1)]).text_at("test_counts") == "by_lot"
-    expect settle(team, "B", others + [tested(["W1,2,1"])]).text_at("test_counts") == "by_wafer"
-    expect not settle(team, "C", others + [tested(["W1,9,0"])]).contains("test_counts")
+    others = plain_maps(["W1"]) + [traveler()]
+    expect team.settle("A", others + [totals(2, 1)]).text_at("test_counts") == "by_lot"
+    expect team.settle("B", others + [tested(["W1,2,1"])]).text_at("test_counts") == "by_wafer"
+    expect not team.settle("C", others + [tested(["W1,9,0"])]).contains("test_counts")
 
     list = team.lead.get("{team.path}/lots")
     expect list.text_at("lots.0.test_counts") == "by_lot"
@@ -80,19 +69,19 @@ test "only a reconciled lot says how final test was counted, and the list of lot
 
 // W3 was scrapped before probe.
 fn lot_a(final_test: TestFile = totals(4, 1), first_row: Str = "W3,4") -> List<TestFile> {
-  maps_of(["W1", "W2"]) + [starts([first_row, "W1,4", "W2,4"]), traveler("etch,W3,"), final_test]
+  plain_maps(["W1", "W2"]) + [starts([first_row, "W1,4", "W2,4"]), traveler("etch,W3,"), final_test]
 }
 
 test "with a start list, a scrapped wafer needs no map" {
   with_server(() => {
     team = new_team("ann")
-    summary = settle(team, "A", lot_a())
+    summary = team.settle("A", lot_a())
     expect summary.text_at("test_counts") == "by_lot"
     expect counts_at(summary, "counts") == [12, 4, 4, 2, 1, 1]
     expect team.lead.get(team.lot("A/wafers/W3")).json_at("dies")
       == "[{List.filled(4, no_place).join(",")}]"
 
-    rows = download(team, "A")
+    rows = team.download("A")
     expect rows.size == 12
     expect rows[8..].all(row => row == "A,W3,,,,scrapped,traced,etch,scrapped")
   })
@@ -101,12 +90,12 @@ test "with a start list, a scrapped wafer needs no map" {
 test "a start list is kept with its lot's files, and is compared as they are" {
   with_server(() => {
     team = new_team("ann")
-    expect settle(team, "A", lot_a()).text_at("files.2.kind") == "starts"
+    expect team.settle("A", lot_a()).text_at("files.2.kind") == "starts"
     expect team.lead.get(team.lot("A/files/3")).body == "wafer,dies\nW3,4\nW1,4\nW2,4\n"
 
-    expect upload(team, "A", lot_a()) == 200
-    expect upload(team, "A", lot_a(first_row: "W3,5")) == 409
-    expect upload(team, "A", lot_a().filter(each => each.part != "starts")) == 409
+    expect team.upload("A", lot_a()).status() == 200
+    expect team.upload("A", lot_a(first_row: "W3,5")).status() == 409
+    expect team.upload("A", lot_a().filter(each => each.field != "starts")).status() == 409
   })
 }
 
@@ -119,7 +108,7 @@ test "a broken wafer's unmapped dies follow its partial map" {
   with_server(() => {
     team = new_team("ann")
     others = [starts(["W1,4", "W2,6"]), traveler("probe,,W2"), totals(3, 0)]
-    summary = settle(team, "B", maps_of(["W1", "W2"]) + others)
+    summary = team.settle("B", plain_maps(["W1", "W2"]) + others)
     expect counts_at(summary, "counts") == [10, 3, 6, 1, 0, 0]
 
     first = team.lead.get(team.lot("B/wafers/W2?limit=3"))
@@ -131,7 +120,7 @@ test "a broken wafer's unmapped dies follow its partial map" {
 }
 
 fn settle_lot_c(team: TestTeam, rows: [Text], step: Str = "etch,,") -> Reply {
-  settle(team, "C", maps_of(["W1", "W2"]) + [starts(rows), traveler(step), totals(2, 1)])
+  team.settle("C", plain_maps(["W1", "W2"]) + [starts(rows), traveler(step), totals(2, 1)])
 }
 
 test "a start list that disagrees with the maps rejects its lot, and the wafer is named" {
@@ -154,7 +143,7 @@ test "a start list that disagrees with the maps rejects its lot, and the wafer i
 test "a start list and final test by wafer work together" {
   with_server(() => {
     team = new_team("ann")
-    summary = settle(team, "F", lot_a(tested(["W1,3,0", "W2,1,1", "W3,0,0"])))
+    summary = team.settle("F", lot_a(tested(["W1,3,0", "W2,1,1", "W3,0,0"])))
     expect summary.text_at("test_counts") == "by_wafer"
     expect counts_at(summary, "counts") == [12, 4, 4, 2, 1, 1]
     expect counts_at(summary, "wafers.0.counts") == [4, 3, 0, 1, 0, 0]
@@ -170,9 +159,9 @@ test "a lot that was all scrapped before probe needs no map, and may list 5,000,
     wafers = List.filled_by(25, n => "W{n + 1}")
     rows = wafers.map(wafer => "{wafer},200000")
     others = [traveler("etch,{wafers.join(" ")},"), totals(0, 0)]
-    expect counts_at(settle(team, "G", others + [starts(rows)]), "counts")
+    expect counts_at(team.settle("G", others + [starts(rows)]), "counts")
       == [5_000_000, 0, 5_000_000, 0, 0, 0]
-    expect problem_of(settle(team, "H", others + [starts(["W1,200001"] + rows[1..])]))
+    expect problem_of(team.settle("H", others + [starts(["W1,200001"] + rows[1..])]))
       == "starts.csv: it has more than 5000000 dies in all"
   })
 }
@@ -180,7 +169,7 @@ test "a lot that was all scrapped before probe needs no map, and may list 5,000,
 test "an upload with two start lists, or with neither a map nor a list, is refused" {
   with_server(() => {
     team = new_team("ann")
-    expect upload(team, "A", lot_a() + [starts(["W1,4"])]) == 400
-    expect upload(team, "A", [traveler(), totals(0, 0)]) == 400
+    expect team.upload("A", lot_a() + [starts(["W1,4"])]).status() == 400
+    expect team.upload("A", [traveler(), totals(0, 0)]).status() == 400
   })
 }

@@ -2,20 +2,18 @@
 // the deleted files takes a while.
 import tasks
 import server/scenarios { kill, set_disk_fault, start, wait }
-import ./helpers {
-  TestTeam, maps, new_team, put_form, put_lot, traveler, usual_counts, with_server,
-}
+import ./helpers { TestTeam, new_team, put_files, put_lot, with_server }
+import ./test_files { TestFile, raw_file, totals, usual_counts, usual_map, usual_traveler }
 
 with scenarios
 
+fn lot_with_maps(count: Size) -> List<TestFile> {
+  [usual_traveler, totals(0, 0)] + List.filled(count, usual_map)
+}
+
 // Each has 200 maps, so that a few lots leave many files to free.
 fn add_old_lots(team: TestTeam, count: Int) {
-  var parts: List<(Str, Str)> = [("traveler", traveler), ("final_test", "good,failed\n0,0\n")]
-  for _ in 0..200 { parts.push(("map", maps)) }
-  for n in 0..count {
-    expect put_form(team.lead, team.lot("old{n}"), parts).status() == 202
-    _ = team.settled("old{n}")
-  }
+  for n in 0..count { _ = team.settle("old{n}", lot_with_maps(200)) }
 }
 
 fn delete_old_lots(team: TestTeam, count: Int) {
@@ -29,16 +27,15 @@ fn delete_old_lots(team: TestTeam, count: Int) {
 type LotSize = small | large
 
 // The body takes a second to send.
-fn upload(team: TestTeam, name: Str, size: LotSize) -> Int {
+fn send_slowly(team: TestTeam, name: Str, size: LotSize) -> Int {
   note = if size is :large { "x".repeat(16 << 20) } else { "" }
-  final_test = "good,failed,note\n3,2,{note}\n"
-  parts: List<(Str, Str)> = [("map", maps), ("traveler", traveler), ("final_test", final_test)]
-  put_form(team.lead.with_timeout(20m).with_slow_body(1s), team.lot(name), parts).status()
+  files = [usual_map, usual_traveler, raw_file("final_test", "good,failed,note\n3,2,{note}\n")]
+  put_files(team.lead.with_timeout(20m).with_slow_body(1s), team.lot(name), files).status()
 }
 
 fn time_to_reconcile(team: TestTeam, name: Str, size: LotSize) -> Duration {
   began = Clock.monotonic()
-  expect upload(team, name, size) == 202
+  expect send_slowly(team, name, size) == 202
   expect team.settled(name).json_at("counts") == usual_counts
   Clock.monotonic() - began
 }
@@ -117,14 +114,14 @@ test "a team's upload gets 429 once it has waited ten minutes in all, and can be
     // Two of these spend their ten minutes waiting for the other four.
     began = Clock.monotonic()
     tasks.each_index(6, n => {
-      expect upload(busy, "A{n}", :small) == 429
+      expect send_slowly(busy, "A{n}", :small) == 429
       expect 10m <= Clock.monotonic() - began < 10m + 15s
     })
 
     // The library gives up on a sync after 10 s, so that disk was too slow to store a lot on.
     set_disk_fault(:slow(500ms))
     expect busy.lead.get("{busy.path}/lots").int_at("lots.size") == 0
-    expect upload(busy, "A0", :small) == 202
+    expect send_slowly(busy, "A0", :small) == 202
   })
 }
 
@@ -171,10 +168,8 @@ test "a deletion waits for an upload of its team's that's being saved, and for n
     for each_team in [team, other] { _ = put_lot(each_team.lead, each_team.lot("old0")) }
     set_disk_fault(:slow(500ms))
 
-    var parts: List<(Str, Str)> = [("traveler", traveler), ("final_test", "good,failed\n0,0\n")]
-    for _ in 0..20 { parts.push(("map", maps)) }
     _ = tasks.all(
-      () => put_form(team.lead, team.lot("saving"), parts),
+      () => team.upload("saving", lot_with_maps(20)),
       () => put_lot(team.lead.with_timeout(2m).with_slow_body(1m), team.lot("sending")),
       () => {
         wait(1s)

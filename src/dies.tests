@@ -1,10 +1,9 @@
 import server/scenarios { TestClient, becomes_true, close, kill, start, wait, write }
 import ./reconcile { Die, Scrap, Wafer }
-import ./helpers { maps, new_team, put_form, put_lot, traveler, with_server }
+import ./helpers { fates, new_team, put_lot, with_server }
+import ./test_files { map_of, totals, traveler, usual_map, usual_rows, usual_traveler }
 
 with scenarios
-
-const counts = "good,failed\n3,2\n"
 
 test "the download has a row for each die" {
   with_server(() => {
@@ -41,13 +40,8 @@ test "the same dies get the same attribution after a restart, in whatever order 
 
     kill()
     start([])
-    backward = "wafer,x,y,bin\n" + maps.lines()[1..].reversed().join("\n")
-    _ = put_form(team.lead, team.lot("A1"), [
-      ("final_test", counts),
-      ("traveler", traveler),
-      ("map", backward),
-    ])
-    _ = team.settled("A1")
+    backward = map_of(usual_rows.lines().reversed().map(row => copy row))
+    _ = team.settle("A1", [totals(3, 2), usual_traveler, backward])
     expect team.lead.get(team.lot("A1/dies.csv")).body == first
   })
 }
@@ -55,13 +49,7 @@ test "the same dies get the same attribution after a restart, in whatever order 
 test "a step's name can't run as a formula" {
   with_server(() => {
     team = new_team("ann")
-    steps = traveler.replace("backgrind", "=1+1")
-    _ = put_form(team.lead, team.lot("A1"), [
-      ("map", maps),
-      ("traveler", steps),
-      ("final_test", counts),
-    ])
-    _ = team.settled("A1")
+    _ = team.settle("A1", [usual_map, traveler("litho,,\n=1+1,,W2"), totals(3, 2)])
     expect team.lead.get(team.lot("A1/dies.csv")).body.count("'=1+1") == 4
   })
 }
@@ -124,13 +112,9 @@ test "someone with eight downloads under way gets 429, until one ends" {
     _ = put_lot(team.lead, team.lot("small"))
 
     // Each row has the step's name, so this download is more than a connection can hold.
-    _ = put_form(team.lead, team.lot("large"), [
-      ("map", "wafer,x,y,bin\n" + List.filled_by(2_000, x => "W1,{x},0,1\n").join("")),
-      ("traveler", "step,scrapped,broken\n{"e".repeat(200)},W1,\n"),
-      ("final_test", "good,failed\n0,0\n"),
-    ])
+    map = map_of(List.filled_by(2_000, x => "W1,{x},0,1"))
+    _ = team.settle("large", [map, traveler("{"e".repeat(200)},W1,"), totals(0, 0)])
     _ = team.settled("small")
-    _ = team.settled("large")
 
     small = team.lot("small/dies.csv")
     for n in 0..8 {

@@ -2,6 +2,7 @@
 import json
 import server/scenarios { Reply, TestClient, anonymous, as_user, becomes_true }
 import ./main
+import ./test_files { TestFile, totals, usual_map, usual_traveler }
 
 pub fn with_server(scene: fn()) { scenarios.run(main.main, scene) }
 
@@ -28,59 +29,6 @@ pub fn TestTeam.add(self, name: Str, role: Str) -> (TestClient, Text) {
   (member, "{@path}/members/{@set_role(name, role).text_at("id")}")
 }
 
-// Three wafers of four dies. W2 is broken and two other dies are inked, so six go to assembly.
-pub const maps = """
-  wafer,x,y,bin
-  W1,0,0,1
-  W1,1,0,1
-  W1,0,1,7
-  W1,1,1,1
-  W2,0,0,7
-  W2,1,0,1
-  W2,0,1,9
-  W2,1,1,1
-  W3,0,0,1
-  W3,1,0,1
-  W3,0,1,1
-  W3,1,1,9
-  """
-
-pub const traveler = "step,scrapped,broken\nlitho,,\nbackgrind,,W2\n"
-
-// What `put_lot` comes to, with its usual test counts.
-pub const usual_counts = `{"started":12,"good":3,"scrapped":4,"inked":2,"failed":2,"unexplained":1}`
-
-// Each part of the form is its name and a file's text.
-pub fn put_form(client: TestClient, path: Str, parts: [(Str, Str)]) -> Reply {
-  put_files(client, path, parts.map(((part, text)) => TestFile { part, name: "{part}.csv", text }))
-}
-
-pub data TestFile { part: Text, name: Text, text: Text }
-
-pub fn put_files(client: TestClient, path: Str, files: [TestFile]) -> Reply {
-  var body = ""
-  for file in files {
-    body.add("--cut\r\nContent-Disposition: form-data; ")
-    body.add("name=\"{file.part}\"; filename=\"{file.name}\"\r\n\r\n{file.text}\r\n")
-  }
-
-  client.with_header("content-type", "multipart/form-data; boundary=cut")
-    .call_with_bytes("PUT", path, body + "--cut--\r\n")
-}
-
-pub fn put_lot(client: TestClient, path: Str, good: Int = 3, failed: Int = 2) -> Reply {
-  final_test = "good,failed\n{good},{failed}\n"
-  put_form(client, path, [("map", maps), ("traveler", traveler), ("final_test", final_test)])
-}
-
-pub fn TestTeam.lot(self, name: Str) -> Text { "{@path}/lots/{name}" }
-
-// Waits until the lot is no longer queued, and returns its summary.
-pub fn TestTeam.settled(self, name: Str) -> Reply {
-  expect becomes_true(20m, () => @lead.get(@lot(name)).text_at("status") != "queued")
-  @lead.get(@lot(name))
-}
-
 // Returns a script that has a new key of the team's, and the path that revokes the key.
 pub fn TestTeam.new_key(self, label: Str) -> (TestClient, Text) {
   body = json.object().put("label", label).put("password", "{@lead.name} password").finish()
@@ -88,3 +36,60 @@ pub fn TestTeam.new_key(self, label: Str) -> (TestClient, Text) {
   script = as_user(label).with_header("authorization", "Bearer {reply.text_at("key")}")
   (script, "{@path}/keys/{reply.text_at("id")}")
 }
+
+pub fn TestTeam.lot(self, name: Str) -> Text { "{@path}/lots/{name}" }
+
+pub fn put_files(client: TestClient, path: Str, files: [TestFile]) -> Reply {
+  var body = List<u8>()
+  for file in files {
+    body.extend("--cut\r\nContent-Disposition: form-data; name=\"{file.field}\"")
+    if file.name is some(name) { body.extend("; filename=\"{name}\"") }
+    body.append(concat(["\r\n\r\n", file.content, "\r\n"]))
+  }
+
+  body.extend("--cut--\r\n")
+  client.with_header("content-type", "multipart/form-data; boundary=cut")
+    .call_with_bytes("PUT", path, body)
+}
+
+// Uploads the usual lot.
+pub fn put_lot(client: TestClient, path: Str, good: Int = 3, failed: Int = 2) -> Reply {
+  put_files(client, path, [usual_map, usual_traveler, totals(good, failed)])
+}
+
+pub fn TestTeam.upload(self, name: Str, files: [TestFile]) -> Reply {
+  put_files(@lead, @lot(name), files)
+}
+
+// Waits until the lot is no longer queued, and returns its summary.
+pub fn TestTeam.settled(self, name: Str) -> Reply {
+  expect becomes_true(20m, () => @lead.get(@lot(name)).text_at("status") != "queued")
+  @lead.get(@lot(name))
+}
+
+// Uploads the files, which have to be accepted, and returns the summary that they come to.
+pub fn TestTeam.settle(self, name: Str, files: [TestFile]) -> Reply {
+  expect @upload(name, files).status() == 202
+  @settled(name)
+}
+
+// The rows of the lot's download, without its header.
+pub fn TestTeam.download(self, name: Str) -> List<Text> {
+  @lead.get(@lot("{name}/dies.csv")).body.lines()[1..].map(row => copy row)
+}
+
+pub const fates: List<Text> = ["good", "scrapped", "inked", "failed", "unexplained"]
+
+// The dies started, and then those of each of `fates`.
+pub fn counts_at(summary: Reply, path: Str) -> List<Int> {
+  expect summary.text_at("status") == "reconciled"
+  (["started"] + fates).map(name => summary.int_at("{path}.{name}"))
+}
+
+pub fn problem_of(summary: Reply) -> Text {
+  expect summary.text_at("status") == "rejected"
+  summary.text_at("problem")
+}
+
+// An unmapped die, as a wafer's page shows it.
+pub const no_place = `{"fate":"scrapped","basis":"traced"}`

@@ -1,11 +1,10 @@
 import random
 import ./model { Additions, Draw, ModelDie, ModelLot, WaferName }
+import ./test_files { source }
 
 const one_die = "wafer,x,y,bin\nW1,0,0,1\n"
 const no_scrap = "step,scrapped,broken\netch,,\n"
 const no_parts = "good,failed\n0,0\n"
-
-fn source(name: Str, text: Str) -> Source { Source { name, content: copy text.bytes } }
 
 fn read_texts(
   maps: [Str],

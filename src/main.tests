@@ -3,14 +3,15 @@
 import server/access_test { Customer }
 import server/request_search
 import server/scenarios { Reply, TestClient }
-import ./helpers { new_team, put_form, with_server }
+import ./helpers { new_team, put_files, with_server }
+import ./test_files { raw_file }
 
 // A leak is recognized by the customer's name, so each file has it.
 fn put_named_lot(client: TestClient, path: Str, name: Str) -> Reply {
-  put_form(client, path, [
-    ("map", "wafer,x,y,bin\n{name}-1,0,0,1\n{name}-2,0,0,1\n"),
-    ("traveler", "step,scrapped,broken\n{name}-etch,{name}-1,\n"),
-    ("final_test", "good,failed,tester\n1,0,{name}\n"),
+  put_files(client, path, [
+    raw_file("map", "wafer,x,y,bin\n{name}-1,0,0,1\n{name}-2,0,0,1\n"),
+    raw_file("traveler", "step,scrapped,broken\n{name}-etch,{name}-1,\n"),
+    raw_file("final_test", "good,failed,tester\n1,0,{name}\n"),
   ])
 }
 

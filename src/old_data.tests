@@ -5,7 +5,8 @@ import codec
 import ./bulk
 import ./decision { Outcome, decide }
 import ./lot { Status }
-import ./lot_files { Source, Sources }
+import ./lot_files { Sources }
+import ./test_files { source }
 
 const old_reconciled = "81a4cdc114da827ae2a5e786d014182f8ba5b8cbc7dbbde2010101010400a203496a7ae201f0e086d014182f8ba5b8cbc7dbbde2000101010300425731828e1a4bddc0d014446574636886d014182f8ba5b8cbc7dbbde2010000000100425732"
 const old_flagged = "81a4cdc1ddf3839d4bbaa687c382182fb8cb0109c04c7a02"
@@ -15,13 +16,11 @@ const old_wafers: List<Text> = [
   "812e10821d5501f061c0d01483df303564496a425732a10474828badf8b24de901000000828e1a4bddc0d0144465746368",
 ]
 
-fn source(text: Str) -> Source { Source { name: "a.csv", content: copy text.bytes } }
-
 fn decide_now(good: Int) -> Outcome {
   decide(Sources {
-    maps: [source("wafer,x,y,bin\nW1,0,0,1\nW1,1,0,7\nW1,2,0,1\nW2,0,0,1\n")],
-    traveler: source("step,scrapped,broken\netch,W2,\n"),
-    final_test: source("good,failed\n{good},1\n"),
+    maps: [source("map.csv", "wafer,x,y,bin\nW1,0,0,1\nW1,1,0,7\nW1,2,0,1\nW2,0,0,1\n")],
+    traveler: source("traveler.csv", "step,scrapped,broken\netch,W2,\n"),
+    final_test: source("test.csv", "good,failed\n{good},1\n"),
     starts: none,
   })
 }

@@ -1,14 +1,15 @@
 import tasks
 import server/attachments
 import server/scenarios
-import ./helpers { maps, new_team, put_lot, traveler, usual_counts }
+import ./helpers { new_team, put_lot }
 import ./main as service
+import ./test_files { totals, usual_counts, usual_map, usual_traveler }
 import ./uploads
 
 with scenarios
 
 // The bytes in the files that `put_lot` sends.
-const lot_size = maps.size + traveler.size + "good,failed\n3,2\n".size
+const lot_size = [usual_map, usual_traveler, totals(3, 2)].sum(file => file.content.size)
 
 // The real server, with room for just two lots in each team.
 fn main() -> u8 {

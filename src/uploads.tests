@@ -1,10 +1,9 @@
 import tasks
 import server/scenarios { count_files_containing, power_loss, start, wait }
-import ./helpers { maps, new_team, put_form, put_lot, traveler, with_server }
+import ./helpers { new_team, put_files, put_lot, with_server }
+import ./test_files { raw_file, totals, usual_map, usual_traveler }
 
 with scenarios
-
-const counts = "good,failed\n3,2\n"
 
 test "a lot's files are kept as they were sent, through a power failure" {
   with_server(() => {
@@ -14,8 +13,8 @@ test "a lot's files are kept as they were sent, through a power failure" {
     power_loss()
     start([])
     expect team.lead.get(team.lot("A1")).text_at("files.1.kind") == "traveler"
-    expect team.lead.get(team.lot("A1/files/1")).body == maps
-    expect team.lead.get(team.lot("A1/files/2")).body == traveler
+    expect team.lead.get(team.lot("A1/files/1")).bytes() == usual_map.content
+    expect team.lead.get(team.lot("A1/files/2")).bytes() == usual_traveler.content
     for number in [0, 4] {
       expect team.lead.get(team.lot("A1/files/{number}")).status() == 404
     }
@@ -25,16 +24,14 @@ test "a lot's files are kept as they were sent, through a power failure" {
 test "a form with a part that's missing, repeated or unknown is refused" {
   with_server(() => {
     team = new_team("ann")
-    map = ("map", maps)
-    steps = ("traveler", traveler)
-    tested = ("final_test", counts)
-    (client, path) = (team.lead, team.lot("A1"))
-    expect put_form(client, path, [steps, tested]).status() == 400
-    expect put_form(client, path, [map, tested]).status() == 400
-    expect put_form(client, path, [map, steps, tested, tested]).status() == 400
-    expect put_form(client, path, [map, ("maps", maps), steps, tested]).status() == 400
-    expect put_lot(client, team.lot("A%201")).status() == 404
-    expect client.get("{team.path}/lots").int_at("lots.size") == 0
+    (map, steps, counts) = (usual_map, usual_traveler, totals(3, 2))
+    unknown = raw_file("maps", map.content)
+    expect team.upload("A1", [steps, counts]).status() == 400
+    expect team.upload("A1", [map, counts]).status() == 400
+    expect team.upload("A1", [map, steps, counts, counts]).status() == 400
+    expect team.upload("A1", [map, unknown, steps, counts]).status() == 400
+    expect put_lot(team.lead, team.lot("A%201")).status() == 404
+    expect team.lead.get("{team.path}/lots").int_at("lots.size") == 0
   })
 }
 
@@ -43,7 +40,7 @@ test "the same files may be sent again, but others only once the lot is deleted"
     team = new_team("ann")
     (client, path) = (team.lead, team.lot("A1"))
     first = put_lot(client, path)
-    again = put_form(client, path, [("final_test", counts), ("traveler", traveler), ("map", maps)])
+    again = put_files(client, path, [totals(3, 2), usual_traveler, usual_map])
     expect again.status() == 200 and again.json_at("files") == first.json_at("files")
     expect put_lot(client, path, good: 4).status() == 409
 

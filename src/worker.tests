@@ -1,5 +1,6 @@
 import server/scenarios { set_disk_fault, wait }
-import ./helpers { maps, new_team, put_form, put_lot, traveler, usual_counts, with_server }
+import ./helpers { new_team, problem_of, put_lot, with_server }
+import ./test_files { file, usual_counts, usual_map, usual_traveler }
 
 with scenarios
 
@@ -35,11 +36,9 @@ test "a flagged lot has no counts, until corrected files replace it" {
 test "a lot whose files can't be read is rejected, until corrected files replace it" {
   with_server(() => {
     team = new_team("ann")
-    parts = [("map", maps), ("traveler", traveler), ("final_test", "good,failed\nmany,0\n")]
-    _ = put_form(team.lead, team.lot("A1"), parts)
-    summary = team.settled("A1")
-    expect summary.text_at("status") == "rejected"
-    expect summary.text_at("problem") == "final_test.csv: good: must be a whole number, on line 2"
+    files = [usual_map, usual_traveler, file("final_test", ["good,failed", "many,0"])]
+    expect problem_of(team.settle("A1", files))
+      == "final_test.csv: good: must be a whole number, on line 2"
 
     expect put_lot(team.lead, team.lot("A1")).status() == 202
     expect team.settled("A1").json_at("counts") == usual_counts
@@ -62,7 +61,7 @@ test "whatever fails, a lot that was accepted is reconciled" {
     }
 
     expect team.settled("A1").json_at("counts") == usual_counts
-    expect team.lead.get(team.lot("A1/files/1")).body == maps
+    expect team.lead.get(team.lot("A1/files/1")).bytes() == usual_map.content
     expect team.lead.get(team.lot("A1/dies.csv")).body.lines().size == 13
   })
 }

@@ -1,7 +1,7 @@
 import server/scenarios { TestClient, becomes_true, close, kill, start, wait, write }
 import ./reconcile { Die, Scrap, Wafer }
 import ./helpers { fates, new_team, put_lot, with_server }
-import ./test_files { map_of, totals, traveler, usual_map, usual_rows, usual_traveler }
+import ./test_files { map_of, plain_lot, totals, traveler, usual_map, usual_rows, usual_traveler }
 
 with scenarios
 
@@ -54,6 +54,20 @@ test "a step's name can't run as a formula" {
   })
 }
 
+test "names that look like numbers are kept, and are marked where a spreadsheet would change them" {
+  with_server(() => {
+    team = new_team("ann")
+    map = map_of(["0", "01", "7", "1e5"].map(wafer => "{wafer},-1,0,1"))
+    summary = team.settle("007", [map, traveler(), totals(4, 0)])
+    expect summary.text_at("lot") == "007"
+    expect List.filled_by(4, at => summary.text_at("wafers.{at}.wafer")) == ["0", "7", "01", "1e5"]
+
+    sheet = csv.rows(team.lead.get(team.lot("007/dies.csv")).body, ',')
+    expect sheet[1..].map(row => row[..3].join(" "))
+      == ["'007 0 -1", "'007 7 -1", "'007 '01 -1", "'007 '1e5 -1"]
+  })
+}
+
 test "a wafer's dies are shown a page at a time" {
   with_server(() => {
     team = new_team("ann")
@@ -70,6 +84,16 @@ test "a wafer's dies are shown a page at a time" {
     expect not rest.contains("next")
     expect team.lead.get(team.lot("A1/wafers/W3?from=99")).int_at("dies.size") == 0
     expect team.lead.get(team.lot("A1/wafers/W4")).status() == 404
+  })
+}
+
+test "a wafer's page has 1 to 10,000 dies" {
+  with_server(() => {
+    team = new_team("ann")
+    _ = team.settle("A", plain_lot())
+    page = team.lot("A/wafers/W1")
+    expect [0, 1, 10_000, 10_001].map(limit => team.lead.get("{page}?limit={limit}").status())
+      == [400, 200, 200, 400]
   })
 }
 

@@ -36,6 +36,10 @@ pub fn totals(good: Int, failed: Int) -> TestFile {
   file("final_test", ["good,failed", "{good},{failed}"])
 }
 
+pub fn plain_lot(map: TestFile = plain_map("W1").named("m.csv")) -> List<TestFile> {
+  [map, traveler(), totals(2, 1)]
+}
+
 // The usual lot has three wafers of four dies. W2 is broken and two other dies are inked, so six go
 // to assembly.
 pub const usual_rows = """

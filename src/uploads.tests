@@ -1,7 +1,7 @@
 import tasks
 import server/scenarios { count_files_containing, power_loss, start, wait }
-import ./helpers { new_team, put_files, put_lot, with_server }
-import ./test_files { raw_file, totals, usual_map, usual_traveler }
+import ./helpers { counts_at, new_team, put_files, put_lot, with_server }
+import ./test_files { TestFile, plain_lot, plain_map, raw_file, totals, usual_map, usual_traveler }
 
 with scenarios
 
@@ -32,6 +32,31 @@ test "a form with a part that's missing, repeated or unknown is refused" {
     expect team.upload("A1", [map, unknown, steps, counts]).status() == 400
     expect put_lot(team.lead, team.lot("A%201")).status() == 404
     expect team.lead.get("{team.path}/lots").int_at("lots.size") == 0
+  })
+}
+
+test "a file input that's left empty is ignored, but a field that isn't a file is refused" {
+  with_server(() => {
+    team = new_team("ann")
+    summary = team.settle("A", plain_lot() + [raw_file("starts", "").named("")])
+    expect counts_at(summary, "counts") == [4, 2, 0, 1, 1, 0] and summary.int_at("files.size") == 3
+
+    note = TestFile { ..raw_file("note", "urgent"), name: none }
+    refused = team.upload("B", plain_lot() + [note])
+    expect refused.status() == 400 and refused.text_at("error") == "bad_form"
+    expect team.lead.get(team.lot("B")).status() == 404
+  })
+}
+
+test "a file's name has at most 255 bytes" {
+  with_server(() => {
+    team = new_team("ann")
+    longest = "é".repeat(127) + "m"
+    summary = team.settle("A", plain_lot(plain_map("W1").named(longest)))
+    expect counts_at(summary, "counts") == [4, 2, 0, 1, 1, 0]
+
+    refused = team.upload("B", plain_lot(plain_map("W1").named(longest + "m")))
+    expect refused.status() == 400 and refused.text_at("error") == "bad_form"
   })
 }
 
@@ -84,6 +109,14 @@ test "lots are listed by name, a page at a time" {
     expect first.int_at("lots.size") == 2 and first.text_at("lots.0.lot") == "A"
     rest = team.lead.get("{team.path}/lots?from={first.text_at("next")}")
     expect rest.int_at("lots.size") == 1 and rest.text_at("lots.0.lot") == "C"
+  })
+}
+
+test "a page of the list has 1 to 500 lots" {
+  with_server(() => {
+    team = new_team("ann")
+    expect [0, 1, 500, 501].map(limit => team.lead.get("{team.path}/lots?limit={limit}").status())
+      == [400, 200, 200, 400]
   })
 }
 

@@ -26,7 +26,7 @@ fn read_final_test(source: Source, wafers: [Wafer]) -> Tested {
   }
 }
 
-data TestRow is csv.Csv { good: u32, failed: u32 }
+data TestRow is csv.Csv, FileRow { good: u32, failed: u32 }
 
 spec fn says(rows: [TestRow], counts: FinalTest) -> Bool {
   rows == [TestRow { good: counts.good, failed: counts.failed }]
@@ -57,7 +57,7 @@ fn read_totals(source: Source) -> FinalTest {
 
 // This takes any label, so that a row such as `Grand total` is named in its problem.
 type Label = Text where not it.is_empty(), "can't be empty"
-data WaferTestRow is csv.Csv { wafer: Label, good: u32, failed: u32 }
+data WaferTestRow is csv.Csv, FileRow { wafer: Label, good: u32, failed: u32 }
 
 // Each row's counts are under its own wafer's name, which no other row has, and there are no
 // others.

@@ -4,7 +4,7 @@ part of lot_files
 const max_listed_dies = 5_000_000
 
 type DieCount = u32 where 1 <= it <= max_listed_dies
-data StartRow is csv.Csv { wafer: Name, dies: DieCount }
+data StartRow is csv.Csv, FileRow { wafer: Name, dies: DieCount }
 
 // How many dies each wafer started with, by its name.
 type Starts = Map<Text, u32>

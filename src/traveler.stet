@@ -2,7 +2,7 @@
 part of lot_files
 
 type StepName = Text where 1 <= it.char_count() <= 200
-data TravelerRow is csv.Csv { step: StepName, scrapped: Text, broken: Text }
+data TravelerRow is csv.Csv, FileRow { step: StepName, scrapped: Text, broken: Text }
 
 spec fn lists(cell: Str, name: Str) -> Bool { cell.bytes.word_list().has(name.bytes) }
 

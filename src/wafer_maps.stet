@@ -7,6 +7,7 @@ type Sorted = pass | bad
 Sorted is csv.Csv { bad as "fail" }
 
 data MapRow is csv.Csv { wafer: Name, x: i16, y: i16, bin: u16, result: Sorted?, lot: Text? }
+MapRow is FileRow { optional_columns = ["result", "lot"] }
 
 fn MapRow.die(self) -> Die {
   claim result.x == @x and result.y == @y and result.bin == @bin

@@ -1,5 +1,13 @@
 // Reads a lot's CSV files and lines them up. README.md describes their columns.
-part csv_rows, final_test, readings, spellings, start_list, traveler, wafer_maps
+part csv_rows
+part final_test
+part lot_column
+part map_file
+part readings
+part spellings
+part start_list
+part traveler
+part wafer_maps
 
 import csv
 import ./reconcile { Die, Evidence, FinalTest, PartsByWafer, Scrap, ScrapCause, Tested, Wafer }
@@ -24,6 +32,16 @@ pub data Sources { maps: List<Source>, traveler: Source, final_test: Source, sta
 
 // Why the files can't be reconciled, in words for whoever uploaded them.
 pub data Rejection { reason: Text }
+
+spec fn has_wafer(wafers: [Wafer], name: Str) -> Bool {
+  any wafer in wafers { wafer.name == name }
+}
+
+spec fn names_differ(wafers: [Wafer]) -> Bool {
+  every j in 0..wafers.size {
+    every i in 0..j { wafers[i].name != wafers[j].name }
+  }
+}
 
 // The result doesn't depend on the order of the maps, or of any rows but the traveler's and those
 // that one map has for one die.

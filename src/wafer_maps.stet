@@ -1,56 +1,10 @@
 // Turns the rows of a lot's maps into wafers.
 part of lot_files
 
-const passing_bin = 1
-
-type Sorted = pass | bad
-Sorted is csv.Csv { bad as "fail" }
-
-data MapRow is csv.Csv { wafer: Name, x: i16, y: i16, bin: u16, result: Sorted?, lot: Text? }
-MapRow is FileRow { optional_columns = ["result", "lot"] }
-
-fn MapRow.die(self) -> Die {
-  claim result.x == @x and result.y == @y and result.bin == @bin
-  claim result.is_bad == (@result is some(:bad) or (@result is none and @bin != 1))
-
-  is_bad = if @result is some(marked) { marked is :bad } else { @bin != passing_bin }
-  Die { x: @x, y: @y, bin: @bin, is_bad }
-}
-
-// The file's header has the columns that README.md asks of a map.
-spec fn is_map(source: Source) -> Bool {
-  open(source) returns reader
-    and reader.names.has("wafer")
-    and reader.names.has("x")
-    and reader.names.has("y")
-    and reader.names.has("bin")
-}
-
-spec fn has_dies(source: Source) -> Bool {
-  if rows_in<MapRow>(source) returns rows { not rows.is_empty() }
-}
-
-data NumberedRow { map: MapNumber, row: MapRow }
-
-fn numbered(rows: [MapRow], map: MapNumber) -> List<NumberedRow> {
-  rows.map(row => NumberedRow { map, row })
-}
-
-// The rows of all the maps. Like `rows_in`, it's only for claims.
-fn map_rows(maps: [Source]) -> List<NumberedRow> {
-  var rows = List<NumberedRow>()
-  for at, source in maps { rows.append(numbered(rows_in<MapRow>(source), u16(at))) }
-  rows
-}
-
 spec fn readings_of(rows: [NumberedRow], name: Str) -> [Reading] {
   rows
     .filter(each => each.row.wafer == name)
     .map(each => Reading { map: each.map, die: each.row.die() })
-}
-
-spec fn has_wafer(wafers: [Wafer], name: Str) -> Bool {
-  any wafer in wafers { wafer.name == name }
 }
 
 // Each row's wafer is there, and each wafer's dies are just the last readings in its own rows.
@@ -69,21 +23,6 @@ spec fn adds_a_die(rows: [NumberedRow], map: Int) -> Bool {
         other.map == map
       }
     }
-  }
-}
-
-// No two rows of one wafer name different lots.
-spec fn keeps_lots_apart(rows: [NumberedRow]) -> Bool {
-  every a in rows {
-    every b in rows {
-      a.row.wafer != b.row.wafer or a.row.lot is none or b.row.lot is none or a.row.lot == b.row.lot
-    }
-  }
-}
-
-spec fn names_differ(wafers: [Wafer]) -> Bool {
-  every j in 0..wafers.size {
-    every i in 0..j { wafers[i].name != wafers[j].name }
   }
 }
 
@@ -165,18 +104,6 @@ fn group_readings(maps: [Source], started: [Text]) -> ReadingsByWafer {
   groups
 }
 
-// Decoding a row looks for these too, but a file of one line has no rows.
-fn require_map_columns(source: Source) {
-  claim if succeeds { is_map(source) }
-
-  reader = open(source)
-  for column in ["wafer", "x", "y", "bin"] {
-    if not reader.names.has(column) {
-      fail Rejection { reason: "{source.name}: its header has no column named {column}" }
-    }
-  }
-}
-
 spec fn has_gained(now: ReadingsByWafer, before: ReadingsByWafer, rows: [NumberedRow]) -> Bool {
   every name: Text {
     (now.get(name) else []) == (before.get(name) else []) + readings_of(rows, name)
@@ -211,7 +138,7 @@ fn add_map(
 
     done += 1
     add_reading(row, map, started, edit groups)
-    add_lot(row, edit lots)
+    require_one_lot(row, edit lots)
   }
 
   if done == 0 { fail Rejection { reason: "{source.name}: it has no dies" } }
@@ -231,31 +158,6 @@ fn too_many_wafers(mapped: [Text], started: [Text]) -> Rejection {
   }
 
   Rejection { reason: "the maps have more than {max_wafers} wafers" }
-}
-
-// The lot of each wafer that has a row that names one.
-type LotsByWafer = Map<Text, Text>
-
-spec fn holds_lots(lots: LotsByWafer, rows: [NumberedRow]) -> Bool {
-  every each in rows {
-    each.row.lot is none or lots.get(each.row.wafer) == each.row.lot
-  }
-}
-
-spec fn keeps_lots(now: LotsByWafer, before: LotsByWafer) -> Bool {
-  every wafer, lot in before { now.get(wafer) == lot }
-}
-
-fn add_lot(row: MapRow, edit lots: LotsByWafer) {
-  claim keeps_lots(lots, old lots)
-  claim if succeeds { row.lot is none or lots.get(row.wafer) == row.lot }
-
-  lot = row.lot else return
-  earlier = lots.get_or_insert_by(row.wafer, () => lot)
-  if earlier != lot {
-    names = [earlier.first_bytes(64), lot.first_bytes(64)].sorted().join(" and ")
-    fail Rejection { reason: "wafer {row.wafer} has rows from two lots, {names}" }
-  }
 }
 
 fn add_wafers(names: [Text], edit groups: ReadingsByWafer) {

@@ -92,12 +92,18 @@ pub fn read(sources: Sources) -> Evidence uses nothing {
     }
   }
 
+  // A lot is rejected for the first problem that's found, so users can see the order of these
+  // steps.
   starts = sources.starts.map(read_starts)
-  var wafers = read_maps(sources.maps, starts?.keys() else [])
+  var wafers = read_maps(sources.maps) catch TooManyWafers(found) { fail found.rejection(starts) }
+  if starts is some(listed) { add_unmapped_wafers(listed, edit wafers) }
+  wafers.sort_by(wafer => (wafer.name.size, wafer.name[..]))  // so that W2 comes before W10
   require_spelled_apart(wafers)
-  absence = if starts is none { "has no map" } else { "isn't in the start list" }
-  apply_traveler(sources.traveler, absence, edit wafers)
-  if starts is some(listed) { apply_starts(listed, edit wafers) }
+  apply_traveler(sources.traveler, edit wafers) catch UnknownLostWafer(found) {
+    fail found.rejection(sources.traveler, starts)
+  }
+
+  if starts is some(listed) { add_unmapped_dies(listed, edit wafers) }
   final_test = read_final_test(sources.final_test, wafers)
   Evidence { wafers, final_test }
 }

@@ -541,7 +541,7 @@ test "a map with no dies is found and named, wherever it is" (draw: Draw, pick: 
 }
 
 test "no bytes cause a panic" (map: List<u8>, traveler: Text, final_test: Text, starts: Text) {
-  _ = read_maps([Source { name: "map.csv", content: concat([one_die, map]) }], []) catch _ {}
+  _ = read_maps([Source { name: "map.csv", content: concat([one_die, map]) }]) catch _ {}
   _ = reason([one_die], no_scrap + traveler, "good,failed\n" + final_test)
   _ = reason_by_wafer([final_test])
   _ = reason_with_list([starts])

@@ -1,4 +1,5 @@
-// Reads how many dies each wafer started with, and checks the maps against that.
+// Reads how many dies each wafer started with, and checks the maps against that. The other files
+// are read without it, so the problems whose words depend on it are worded here.
 part of lot_files
 
 const max_listed_dies = 5_000_000
@@ -66,9 +67,17 @@ fn read_starts(source: Source) -> Starts {
   starts
 }
 
-// Adds each wafer's unmapped dies. Only a lost wafer may have any, so the traveler has to come
-// first.
-fn apply_starts(starts: Starts, edit wafers: List<Wafer>) {
+// Adds the listed wafers that no map has, with no dies so far.
+fn add_unmapped_wafers(starts: Starts, edit wafers: List<Wafer>) {
+  for name, _ in starts {
+    if wafers.all(wafer => wafer.name != name) {
+      wafers.push(Wafer { name, scrap: none, dies: [] })
+    }
+  }
+}
+
+// Only a lost wafer may have unmapped dies, so the traveler has to be applied first.
+fn add_unmapped_dies(starts: Starts, edit wafers: List<Wafer>) {
   claim if succeeds {
     wafers.size == (old wafers).size and every i in 0..wafers.size {
       wafers[i] == Wafer { ..(old wafers)[i], unmapped: wafers[i].unmapped }
@@ -101,4 +110,21 @@ fn count_unmapped(wafer: Wafer, starts: Starts) -> u32 {
 
 fn not_listed(name: Str) -> Rejection {
   Rejection { reason: "wafer {name} has a map, but isn't in the start list" }
+}
+
+// A start list can't have this many, so if there is one, the problem names a wafer that it lacks.
+fn TooManyWafers.rejection(self, starts: Starts?) -> Rejection {
+  if starts is some(listed) and @mapped.first_where(name => not listed.has(name)) is some(name) {
+    return not_listed(name)
+  }
+
+  Rejection { reason: "the maps have more than {max_wafers} wafers" }
+}
+
+fn UnknownLostWafer.rejection(self, traveler: Source, starts: Starts?) -> Rejection {
+  loss = "{traveler.name}: wafer {@wafer} is {@scrap.cause.name} at {@scrap.step}"
+  match starts {
+    some(_) => Rejection { reason: "{loss}, but isn't in the start list" }
+    none => Rejection { reason: "{loss}, but has no map" }
+  }
 }

@@ -4,6 +4,13 @@ part of lot_files
 type StepName = Text where 1 <= it.char_count() <= 200
 data TravelerRow is csv.Csv, FileRow { step: StepName, scrapped: Text, broken: Text }
 
+fn TravelerRow.cell(self, cause: ScrapCause) -> Str {
+  match cause {
+    :scrapped => @scrapped
+    :broken => @broken
+  }
+}
+
 spec fn lists(cell: Str, name: Str) -> Bool { cell.bytes.word_list().has(name.bytes) }
 
 spec fn is_listed(steps: [TravelerRow], name: Str) -> Bool {
@@ -43,8 +50,10 @@ spec fn is_index_of(positions: Positions, wafers: [Wafer]) -> Bool {
     and every name, at in positions { 0 <= at < wafers.size and wafers[at].name == name }
 }
 
-// `absence` is what a rejection says of a lost wafer that isn't one of `wafers`.
-fn apply_traveler(traveler: Source, absence: Str, edit wafers: List<Wafer>) {
+// The traveler lists a wafer that the lot doesn't have. `wafer` is cut to the size of a name.
+data UnknownLostWafer { wafer: Text, scrap: Scrap }
+
+fn apply_traveler(traveler: Source, edit wafers: List<Wafer>) {
   proved require names_differ(wafers), every wafer in wafers { wafer.scrap is none }
   claim if succeeds { has_same_dies(wafers, old wafers) }
   claim if succeeds and rows_in<TravelerRow>(traveler) returns steps { follows(wafers, steps) }
@@ -61,7 +70,7 @@ fn apply_traveler(traveler: Source, absence: Str, edit wafers: List<Wafer>) {
 
     spec done += 1
     has_steps = true
-    apply_step(traveler, absence, positions, row, edit wafers)
+    apply_step(row, positions, edit wafers)
   }
 
   if not has_steps {
@@ -69,13 +78,7 @@ fn apply_traveler(traveler: Source, absence: Str, edit wafers: List<Wafer>) {
   }
 }
 
-fn apply_step(
-  traveler: Source,
-  absence: Str,
-  positions: Positions,
-  row: TravelerRow,
-  edit wafers: List<Wafer>,
-) {
+fn apply_step(row: TravelerRow, positions: Positions, edit wafers: List<Wafer>) {
   proved require is_index_of(positions, wafers)
   claim if succeeds { has_same_dies(wafers, old wafers) }
   claim if succeeds {
@@ -84,8 +87,8 @@ fn apply_step(
     }
   }
 
-  mark_lost(traveler, absence, positions, row.broken, row.step, :broken, edit wafers)
-  mark_lost(traveler, absence, positions, row.scrapped, row.step, :scrapped, edit wafers)
+  mark_lost(row, :broken, positions, edit wafers)
+  mark_lost(row, :scrapped, positions, edit wafers)
 }
 
 spec fn has_marked(wafers: [Wafer], before: [Wafer], names: [List<u8>], scrap: Scrap) -> Bool {
@@ -102,25 +105,21 @@ spec fn has_marked(wafers: [Wafer], before: [Wafer], names: [List<u8>], scrap: S
     }
 }
 
-fn mark_lost(
-  traveler: Source,
-  absence: Str,
-  positions: Positions,
-  cell: Str,
-  step: Str,
-  cause: ScrapCause,
-  edit wafers: List<Wafer>,
-) {
-  spec names = cell.bytes.word_list()
+// Marks the wafers in the step's cell for that cause.
+fn mark_lost(row: TravelerRow, cause: ScrapCause, positions: Positions, edit wafers: List<Wafer>) {
+  spec names = row.cell(cause).bytes.word_list()
   proved require is_index_of(positions, wafers)
-  claim if succeeds { has_marked(wafers, old wafers, names, Scrap { step, cause }) }
+  claim if succeeds {
+    has_marked(wafers, old wafers, names, Scrap { step: row.step, cause })
+  }
 
-  for name in cell.words() {
-    at = positions.get(name) else fail Rejection {
-      reason: "{traveler.name}: wafer {name.first_bytes(64)} is {cause.name} at {step}, but {absence}",
+  for name in row.cell(cause).words() {
+    at = positions.get(name) else fail UnknownLostWafer {
+      wafer: name.first_bytes(64),
+      scrap: Scrap { step: row.step, cause },
     }
 
     // A broken wafer is often scrapped at a later step too. It was lost at the first.
-    if wafers[at].scrap is none { wafers[at].scrap = Scrap { step, cause } }
+    if wafers[at].scrap is none { wafers[at].scrap = Scrap { step: row.step, cause } }
   }
 }

@@ -26,12 +26,10 @@ spec fn adds_a_die(rows: [NumberedRow], map: Int) -> Bool {
   }
 }
 
-// Returns the wafers that the maps have, and those of `started` that they don't, with no dies.
-fn read_maps(maps: [Source], started: [Text]) -> List<Wafer> {
-  claim if succeeds {
-    every name in started { has_wafer(result, name) }
-  }
+// The reading stops at the first wafer that's one too many. `mapped` has the names up to there.
+data TooManyWafers { mapped: List<Text> }
 
+fn read_maps(maps: [Source]) -> List<Wafer> {
   claim if succeeds and map_rows(maps) returns rows { has_last_readings(result, rows) }
   claim if succeeds and map_rows(maps) returns rows { keeps_lots_apart(rows) }
   claim if succeeds and map_rows(maps) returns rows {
@@ -44,8 +42,7 @@ fn read_maps(maps: [Source], started: [Text]) -> List<Wafer> {
       and every wafer in result { wafer.scrap is none and is_in_order(wafer.dies) }
   }
 
-  var groups = group_readings(maps, started)
-  add_wafers(started, edit groups)
+  var groups = group_readings(maps)
   var adds_die = List.filled(maps.size, false)
   spec all = groups
   wafers = list_wafers(maps, groups, edit adds_die)
@@ -85,7 +82,7 @@ proof fn groups_follow_rows(groups: ReadingsByWafer, rows: [NumberedRow]) {
   }
 }
 
-fn group_readings(maps: [Source], started: [Text]) -> ReadingsByWafer {
+fn group_readings(maps: [Source]) -> ReadingsByWafer {
   claim if succeeds and map_rows(maps) returns rows { holds_rows(result, rows) }
   claim if succeeds and map_rows(maps) returns rows { keeps_lots_apart(rows) }
   claim if succeeds { maps.all(is_map) and maps.all(has_dies) }
@@ -98,7 +95,7 @@ fn group_readings(maps: [Source], started: [Text]) -> ReadingsByWafer {
     }
 
     require_map_columns(source)
-    add_map(source, u16(at), started, edit groups, edit lots)
+    add_map(source, u16(at), edit groups, edit lots)
   }
 
   groups
@@ -110,13 +107,7 @@ spec fn has_gained(now: ReadingsByWafer, before: ReadingsByWafer, rows: [Numbere
   }
 }
 
-fn add_map(
-  source: Source,
-  map: MapNumber,
-  started: [Text],
-  edit groups: ReadingsByWafer,
-  edit lots: LotsByWafer,
-) {
+fn add_map(source: Source, map: MapNumber, edit groups: ReadingsByWafer, edit lots: LotsByWafer) {
   claim if succeeds and rows_in<MapRow>(source) returns rows {
     has_gained(groups, old groups, numbered(rows, map)) and holds_lots(lots, numbered(rows, map))
   }
@@ -137,35 +128,18 @@ fn add_map(
     }
 
     done += 1
-    add_reading(row, map, started, edit groups)
+    add_reading(row, map, edit groups)
     require_one_lot(row, edit lots)
   }
 
   if done == 0 { fail Rejection { reason: "{source.name}: it has no dies" } }
 }
 
-fn add_reading(row: MapRow, map: MapNumber, started: [Text], edit groups: ReadingsByWafer) {
+fn add_reading(row: MapRow, map: MapNumber, edit groups: ReadingsByWafer) {
   claim has_gained(groups, old groups, [NumberedRow { map, row }])
 
   groups.get_or_insert(row.wafer, []).push(Reading { map, die: row.die() })
-  if groups.size > max_wafers { fail too_many_wafers(groups.keys(), started) }
-}
-
-// A start list can't have this many, so if there is one, the problem names a wafer that it lacks.
-fn too_many_wafers(mapped: [Text], started: [Text]) -> Rejection {
-  if not started.is_empty() and mapped.first_where(name => not started.has(name)) is some(name) {
-    return not_listed(name)
-  }
-
-  Rejection { reason: "the maps have more than {max_wafers} wafers" }
-}
-
-fn add_wafers(names: [Text], edit groups: ReadingsByWafer) {
-  claim has_gained(groups, old groups, []) and every name in names { groups.has(name) }
-
-  for name in names {
-    if not groups.has(name) { groups[name] = [] }
-  }
+  if groups.size > max_wafers { fail TooManyWafers { mapped: groups.keys() } }
 }
 
 fn list_wafers(
@@ -197,6 +171,5 @@ fn list_wafers(
     wafers.push(Wafer { name, scrap: none, dies: keep_last(maps, name, readings, edit adds_die) })
   }
 
-  wafers.sort_by(wafer => (wafer.name.size, wafer.name[..]))  // so that W2 comes before W10
   wafers
 }

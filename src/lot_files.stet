@@ -3,6 +3,7 @@ part csv_rows
 part final_test
 part lot_column
 part map_file
+part own_dies
 part readings
 part spellings
 part start_list

@@ -1,31 +1,6 @@
 // Turns the rows of a lot's maps into wafers.
 part of lot_files
 
-spec fn readings_of(rows: [NumberedRow], name: Str) -> [Reading] {
-  rows
-    .filter(each => each.row.wafer == name)
-    .map(each => Reading { map: each.map, die: each.row.die() })
-}
-
-// Each row's wafer is there, and each wafer's dies are just the last readings in its own rows.
-spec fn has_last_readings(wafers: [Wafer], rows: [NumberedRow]) -> Bool {
-  every each in rows { has_wafer(wafers, each.row.wafer) }
-    and every wafer in wafers { are_last_readings(wafer.dies, readings_of(rows, wafer.name)) }
-}
-
-// The map has a row for a die that no other map has a row for.
-spec fn adds_a_die(rows: [NumberedRow], map: Int) -> Bool {
-  any own in rows {
-    own.map == map and every other in rows {
-      if other.row.wafer == own.row.wafer
-          and other.row.x == own.row.x
-          and other.row.y == own.row.y {
-        other.map == map
-      }
-    }
-  }
-}
-
 // The reading stops at the first wafer that's one too many. `mapped` has the names up to there.
 data TooManyWafers { mapped: List<Text> }
 
@@ -42,46 +17,24 @@ fn read_maps(maps: [Source]) -> List<Wafer> {
       and every wafer in result { wafer.scrap is none and is_in_order(wafer.dies) }
   }
 
-  var groups = group_readings(maps)
-  var adds_die = List.filled(maps.size, false)
-  spec all = groups
-  wafers = list_wafers(maps, groups, edit adds_die)
-  if adds_die.find(false) is some(at) {
-    fail Rejection { reason: "{maps[at].name}: it adds no dies, as other maps list them all" }
-  }
+  groups = group_readings(maps)
+  spec in_upload_order = groups
+  by_place = sort_each_by_place(groups)
+  wafers = list_wafers(maps, by_place)
+  require_own_dies(maps, by_place)
 
   prove if map_rows(maps) returns rows {
-    holds_rows(all, rows)
+    holds_rows(in_upload_order, rows)
       and has_last_readings(wafers, rows)
       and every map in 0..maps.size { adds_a_die(rows, map) }
   } by {
-    if map_rows(maps) returns rows { groups_follow_rows(all, rows) }
+    if map_rows(maps) returns rows { groups_follow_rows(in_upload_order, rows) }
   }
 
   wafers
 }
 
-// Each wafer's readings, in the upload's order.
-type ReadingsByWafer = Map<Text, List<Reading>>
-
-spec fn holds_rows(groups: ReadingsByWafer, rows: [NumberedRow]) -> Bool {
-  every name: Text { (groups.get(name) else []) == readings_of(rows, name) }
-}
-
-proof fn groups_follow_rows(groups: ReadingsByWafer, rows: [NumberedRow]) {
-  require holds_rows(groups, rows)
-  claim every each in rows { groups.has(each.row.wafer) }
-  claim every _, readings in groups {
-    every map: Int {
-      if has_own_die(readings, map) { adds_a_die(rows, map) }
-    }
-  }
-
-  prove every each in rows {
-    readings_of(rows, each.row.wafer).has(Reading { map: each.map, die: each.row.die() })
-  }
-}
-
+// Each wafer's readings are in the upload's order.
 fn group_readings(maps: [Source]) -> ReadingsByWafer {
   claim if succeeds and map_rows(maps) returns rows { holds_rows(result, rows) }
   claim if succeeds and map_rows(maps) returns rows { keeps_lots_apart(rows) }
@@ -99,12 +52,6 @@ fn group_readings(maps: [Source]) -> ReadingsByWafer {
   }
 
   groups
-}
-
-spec fn has_gained(now: ReadingsByWafer, before: ReadingsByWafer, rows: [NumberedRow]) -> Bool {
-  every name: Text {
-    (now.get(name) else []) == (before.get(name) else []) + readings_of(rows, name)
-  }
 }
 
 fn add_map(source: Source, map: MapNumber, edit groups: ReadingsByWafer, edit lots: LotsByWafer) {
@@ -142,11 +89,14 @@ fn add_reading(row: MapRow, map: MapNumber, edit groups: ReadingsByWafer) {
   if groups.size > max_wafers { fail TooManyWafers { mapped: groups.keys() } }
 }
 
-fn list_wafers(
-  maps: [Source],
-  take groups: ReadingsByWafer,
-  edit adds_die: List<Bool>,
-) -> List<Wafer> {
+fn sort_each_by_place(take groups: ReadingsByWafer) -> ReadingsByWafer {
+  var sorted = ReadingsByWafer()
+  for name, readings in take groups { sorted[name] = sort_by_place(readings) }
+  sorted
+}
+
+fn list_wafers(maps: [Source], groups: ReadingsByWafer) -> List<Wafer> {
+  proved require every _, readings in groups { are_by_place(readings) }
   claim if succeeds {
     names_differ(result) and every name, _ in groups { has_wafer(result, name) }
   }
@@ -160,16 +110,46 @@ fn list_wafers(
     }
   }
 
-  claim adds_die.size == (old adds_die).size and every map in 0..adds_die.size {
-    if succeeds and adds_die[map] {
-      (old adds_die)[map] or any _, readings in groups { has_own_die(readings, map) }
-    }
-  }
-
   var wafers = List<Wafer>()
-  for name, readings in take groups {
-    wafers.push(Wafer { name, scrap: none, dies: keep_last(maps, name, readings, edit adds_die) })
+  for name, readings in groups {
+    wafers.push(Wafer { name, scrap: none, dies: keep_last(maps, name, readings) })
   }
 
   wafers
+}
+
+spec fn readings_of(rows: [NumberedRow], name: Str) -> [Reading] {
+  rows
+    .filter(each => each.row.wafer == name)
+    .map(each => Reading { map: each.map, die: each.row.die() })
+}
+
+// Each row's wafer is there, and each wafer's dies are just the last readings in its own rows.
+spec fn has_last_readings(wafers: [Wafer], rows: [NumberedRow]) -> Bool {
+  every each in rows { has_wafer(wafers, each.row.wafer) }
+    and every wafer in wafers { are_last_readings(wafer.dies, readings_of(rows, wafer.name)) }
+}
+
+spec fn holds_rows(groups: ReadingsByWafer, rows: [NumberedRow]) -> Bool {
+  every name: Text { (groups.get(name) else []) == readings_of(rows, name) }
+}
+
+spec fn has_gained(now: ReadingsByWafer, before: ReadingsByWafer, rows: [NumberedRow]) -> Bool {
+  every name: Text {
+    (now.get(name) else []) == (before.get(name) else []) + readings_of(rows, name)
+  }
+}
+
+proof fn groups_follow_rows(groups: ReadingsByWafer, rows: [NumberedRow]) {
+  require holds_rows(groups, rows)
+  claim every each in rows { groups.has(each.row.wafer) }
+  claim every _, readings in groups {
+    every map: Int {
+      if has_own_die(readings, map) { adds_a_die(rows, map) }
+    }
+  }
+
+  prove every each in rows {
+    readings_of(rows, each.row.wafer).has(Reading { map: each.map, die: each.row.die() })
+  }
 }

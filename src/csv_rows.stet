@@ -1,6 +1,8 @@
 // Reads any of a lot's files as a header and rows.
 part of lot_files
 
+const max_columns = 1_000
+
 // A row of one kind of file, with a field for each column that's read.
 trait FileRow: csv.Csv + Owned { const optional_columns: [Str] = [] }
 

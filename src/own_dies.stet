@@ -11,18 +11,36 @@ fn require_own_dies(maps: [Source], groups: ReadingsByWafer) {
 
   var adds_die = List.filled(maps.size, false)
   for _, readings in groups {
-    var first = 0
-    while first < readings.size {
-      invariant starts_die(readings, first)
-
-      (map, end) = (readings[first].map, end_of_die(readings, first))
-      if readings[first..end].all(reading => reading.map == map) { adds_die[map] = true }
-      first = end
+    invariant adds_die.size == maps.size and every map in 0..maps.size {
+      if adds_die[map] {
+        any _, each in groups { has_own_die(each, map) }
+      }
     }
+
+    mark_maps_with_own_die(readings, edit adds_die)
   }
 
   if adds_die.find(false) is some(at) {
     fail Rejection { reason: "{maps[at].name}: it adds no dies, as other maps list them all" }
+  }
+}
+
+fn mark_maps_with_own_die(readings: [Reading], edit adds_die: List<Bool>) {
+  proved require are_by_place(readings)
+  claim adds_die.size == (old adds_die).size and every map in 0..adds_die.size {
+    if adds_die[map] { (old adds_die)[map] or has_own_die(readings, map) }
+  }
+
+  var first = 0
+  while first < readings.size {
+    invariant starts_die(readings, first)
+    invariant adds_die.size == (old adds_die).size and every map in 0..adds_die.size {
+      if adds_die[map] { (old adds_die)[map] or has_own_die(readings, map) }
+    }
+
+    (map, end) = (readings[first].map, end_of_die(readings, first))
+    if readings[first..end].all(reading => reading.map == map) { adds_die[map] = true }
+    first = end
   }
 }
 

@@ -69,6 +69,14 @@ fn read_starts(source: Source) -> Starts {
 
 // Adds the listed wafers that no map has, with no dies so far.
 fn add_unmapped_wafers(starts: Starts, edit wafers: List<Wafer>) {
+  proved require names_differ(wafers)
+  claim names_differ(wafers) and every name, _ in starts { has_wafer(wafers, name) }
+  claim every wafer in old wafers { wafers.has(wafer) }
+  claim every wafer in wafers {
+    (old wafers).has(wafer)
+      or (not has_wafer(old wafers, wafer.name) and wafer.scrap is none and wafer.dies.is_empty())
+  }
+
   for name, _ in starts {
     if wafers.all(wafer => wafer.name != name) {
       wafers.push(Wafer { name, scrap: none, dies: [] })

@@ -90,6 +90,13 @@ fn add_reading(row: MapRow, map: MapNumber, edit groups: ReadingsByWafer) {
 }
 
 fn sort_each_by_place(take groups: ReadingsByWafer) -> ReadingsByWafer {
+  claim every name, _ in groups { result.has(name) }
+  claim every name, by_place in result {
+    are_by_place(by_place)
+      and groups.get(name) is some(readings)
+      and gives_same_dies(by_place, readings)
+  }
+
   var sorted = ReadingsByWafer()
   for name, readings in take groups { sorted[name] = sort_by_place(readings) }
   sorted

@@ -3,7 +3,6 @@
 import bytes { Bytes }
 import error
 import server/private_rows { Private }
-import server/slots
 import server/store
 import ./access { Viewer }
 import ./reconcile { AttributedWafer }
@@ -70,23 +69,6 @@ pub spec fn holds_all(
   every at in 0..contents.size {
     holds(chunks, viewer, Part { upload_id, kind, at }, contents[at])
   }
-}
-
-// A change that's larger than this is saved alone.
-const max_bytes_at_once = 16 << 20
-
-// Waits for the team's turn, and then calls `save`, whose change stores `contents`. The store has
-// no fair line of its own, and any change can be kept waiting for as long as large ones overlap.
-pub fn in_turn<T>(team: Str, contents: [[u8]], save: fn() -> T fails error.Error) -> T {
-  size = contents.sum(content => content.size)
-
-  // Each team has its own line first, so that its burst takes just one place in the shared one.
-  in_line("changes of {team}", size, () => in_line("changes", size, save))
-}
-
-fn in_line<T>(line: Str, size: Size, save: fn() -> T fails error.Error) -> T {
-  slots.run_when_free_by_size(line, size, max_bytes_at_once, forever, save)
-    else fail error.unavailable(code: "busy")
 }
 
 // Stores all of an upload's files, or all of its wafers.

@@ -21,6 +21,7 @@ import ./privacy
 import ./state { database }
 import ./summaries
 import ./teams
+import ./turns
 import ./uploads
 import ./worker
 
@@ -36,11 +37,11 @@ claim never uses private_rows.read_as except [
 
 // Every change that stores a lot's files or dies waits for its turn, so that one team's large lots
 // can't keep the store from another team.
-claim before bulk.put_all(_, _, _, _, _) inside bulk.in_turn { true }
+claim before bulk.put_all(_, _, _, _, _) inside turns.in_turn { true }
 
 // Each of these claims that it takes its turn under the name of the team whose lot it stores. Under
 // any other name, it would wait behind another team's backlog, or give its own team more places.
-claim never uses bulk.in_turn except [uploads.store_files, worker.work]
+claim never uses turns.in_turn except [uploads.store_files, worker.work]
 
 fn add_routes(edit router: http.Router<Text>) {
   accounts.add_routes(edit router)

@@ -15,6 +15,7 @@ import ./lot { FileKind, Lot, LotFile, LotFiles }
 import ./lot_files { Name }
 import ./state { database, State }
 import ./summaries
+import ./turns
 import ./worker { Ticket }
 
 // Each team's quota. Its lots are kept in memory, and their files on disk.
@@ -90,12 +91,12 @@ fn store_when_clear(
 // Returns none, having stored nothing, if the team is clearing out when its turn comes.
 fn store_files(caller: SignedIn<Text>, team: Str, name: Str, form: multipart.Form) -> Response? {
   // The turn is that of the team whose lot is stored.
-  claim before bulk.in_turn(name_in_line, _, _) { name_in_line == team }
+  claim before turns.in_turn(name_in_line, _, _) { name_in_line == team }
   claim before bulk.put_all(_, owner, _, _, _) { owner.team() == team }
 
   kinds = kinds_of(form)
   contents = form.files.map(file => file.content[..])
-  bulk.in_turn(team, contents, () => clearing.if_done(team, () => {
+  turns.in_turn(team, contents, () => clearing.if_done(team, () => {
     attachments.create_many(
       rules.caller(caller),
       team,

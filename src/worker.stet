@@ -16,6 +16,7 @@ import ./decision { Outcome, decide }
 import ./lot { FileKind, Lot, LotFile }
 import ./lot_files { Source, Sources }
 import ./state { database, State }
+import ./turns
 
 pub data Ticket { team: Text, lot: Text, upload_id: Text }
 pub Ticket is Json { is_saved = true }
@@ -66,12 +67,12 @@ fn work(job: jobs.Job<Ticket>) {
   }
 
   // The turn is that of the team whose lot is stored.
-  claim before bulk.in_turn(name_in_line, _, _) { name_in_line == job.value.team }
+  claim before turns.in_turn(name_in_line, _, _) { name_in_line == job.value.team }
   claim before bulk.put_all(_, owner, _, _, _) { owner.team() == job.value.team }
 
   sources = store.read_state(database.state(), state => load(state, job)) else return
   outcome = cores.compute(() => Frozen.of(decide(sources))) else fail error.new(503, "canceled")
-  bulk.in_turn(job.value.team, outcome.encoded_wafers.map(encoded => encoded[..]), () => {
+  turns.in_turn(job.value.team, outcome.encoded_wafers.map(encoded => encoded[..]), () => {
     database.change(rules.no_caller(), (state, _) => settle(edit state, job, outcome))
   })
 }

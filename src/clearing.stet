@@ -1,6 +1,6 @@
-// A deleted lot's files are freed in the background, and until they are, server/attachments keeps
-// the team's uploads waiting. That mustn't happen in a turn that other teams are waiting for. So an
-// upload waits here instead, and passes up its turn if its team is clearing out by then.
+// A team is clearing out from when it deletes a lot until the lot's files have been freed, in the
+// background. Meanwhile server/attachments keeps the team's uploads waiting, which mustn't happen
+// in a turn that other teams are waiting for. So an upload passes up its turn, and waits here.
 import error
 import tasks
 import server/attachments
@@ -9,7 +9,7 @@ import server/slots
 import ./state { database }
 
 // Waits until the team isn't clearing out, or fails with 429 at the deadline.
-pub fn wait_until_done(team: Str, deadline: MonotonicTime) {
+pub fn wait_for_clear_out(team: Str, deadline: MonotonicTime) {
   // Each look uses some of the request's CPU time, so a long wait looks less often.
   var pause = 10ms
   while Clock.monotonic() < deadline {
@@ -25,8 +25,8 @@ pub fn wait_until_done(team: Str, deadline: MonotonicTime) {
 
 // Calls `store`, and holds back the team's deletions meanwhile. If the team is clearing out, this
 // returns none at once, with nothing stored.
-pub fn if_done<T: Owned>(team: Str, store: fn() -> T fails error.Error) -> T? {
-  join("stores of {team}", () => {
+pub fn store_unless_clearing_out<T: Owned>(team: Str, store: fn() -> T fails error.Error) -> T? {
+  run_activity(:storing, team, () => {
     if is_deleting(team) { return none }
 
     // Files to free are found at once, but finding none can take a sync. So `store` starts beside
@@ -47,14 +47,14 @@ pub fn if_done<T: Owned>(team: Str, store: fn() -> T fails error.Error) -> T? {
 
 // Calls `delete` once the team's uploads that are being stored have ended. No others begin
 // meanwhile.
-pub fn between_uploads<T: Owned>(team: Str, delete: fn() -> T fails error.Error) -> T {
-  join("deletions of {team}", () => {
-    if not empties("stores of {team}", forever) { fail error.unavailable(code: "busy") }
+pub fn delete_between_uploads<T: Owned>(team: Str, delete: fn() -> T fails error.Error) -> T {
+  run_activity(:deleting, team, () => {
+    if not activity_ends(:storing, team, timeout: forever) { fail error.unavailable(code: "busy") }
     delete()
   })
 }
 
-fn is_deleting(team: Str) -> Bool { not empties("deletions of {team}", 0s) }
+fn is_deleting(team: Str) -> Bool { not activity_ends(:deleting, team, timeout: 0s) }
 
 // The library can't be asked, so this tries an upload of no files that has no time to wait. Only
 // the failure's words say what stopped it. Any other trouble is left for the real upload to report.
@@ -75,15 +75,22 @@ fn has_files_to_free(team: Str) -> Bool {
   false
 }
 
-// A group's calls run side by side, since each takes just one of its places.
-const places = 1 << 20
+// A team may do any amount of one of these at a time, but not both.
+type Activity = storing | deleting
 
-fn join<T: Owned>(group: Str, work: fn() -> T fails error.Error) -> T {
-  slots.run_when_free_by_size(group, 1, places, forever, work)
+fn Activity.slot_key(self, team: Str) -> Text { "{@name} by {team}" }
+
+// Each call takes just one of its activity's slots, so they run side by side.
+const slots_per_activity = 1 << 20
+
+// Counts the team as busy with the activity for as long as `work` runs.
+fn run_activity<T: Owned>(activity: Activity, team: Str, work: fn() -> T fails error.Error) -> T {
+  slots.run_when_free_by_size(activity.slot_key(team), 1, slots_per_activity, forever, work)
     else fail error.unavailable(code: "busy")
 }
 
-// Whether all of the group's calls end within the time.
-fn empties(group: Str, time: Duration) -> Bool {
-  slots.run_when_free_by_size(group, places, places, time, () => true) else false
+// Waits for all of the activity's slots, which are free only once each of the team's calls is over.
+fn activity_ends(activity: Activity, team: Str, timeout: Duration) -> Bool {
+  all = slots_per_activity
+  slots.run_when_free_by_size(activity.slot_key(team), all, all, timeout, () => true) else false
 }

@@ -84,7 +84,7 @@ fn store_when_clear(
   deadline = Clock.monotonic() + wait_left
   loop {
     if store_files(caller, team, name, form) is some(response) { return response }
-    clearing.wait_until_done(team, deadline)
+    clearing.wait_for_clear_out(team, deadline)
   }
 }
 
@@ -96,7 +96,7 @@ fn store_files(caller: SignedIn<Text>, team: Str, name: Str, form: multipart.For
 
   kinds = kinds_of(form)
   contents = form.files.map(file => file.content[..])
-  turns.in_turn(team, contents, () => clearing.if_done(team, () => {
+  turns.in_turn(team, contents, () => clearing.store_unless_clearing_out(team, () => {
     attachments.create_many(
       rules.caller(caller),
       team,
@@ -246,7 +246,7 @@ fn delete(caller: SignedIn<Text>, request: Request, team: Str, name: Str) -> Res
   // This keeps a stranger from holding up the team's uploads. The change checks again.
   _ = access.admit(database.state(), caller, team, :delete_lot)
 
-  clearing.between_uploads(team, () => {
+  clearing.delete_between_uploads(team, () => {
     database.write(request, caller, (state, _) => {
       found = access.lot(state, caller, team, name, :delete_lot)
       bulk.remove_all(edit state.chunks, found.upload_id)

@@ -41,7 +41,7 @@ claim before bulk.put_all(_, _, _, _, _) inside turns.in_turn { true }
 
 // Each of these claims that it takes its turn under the name of the team whose lot it stores. Under
 // any other name, it would wait behind another team's backlog, or give its own team more places.
-claim never uses turns.in_turn except [uploads.store_files, worker.work]
+claim never uses turns.in_turn except [uploads.store_in_turn, worker.work]
 
 fn add_routes(edit router: http.Router<Text>) {
   accounts.add_routes(edit router)

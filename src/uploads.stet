@@ -30,7 +30,7 @@ pub const file_limits = attachments.Options {
 // bodies, and another team's upload would wait behind it.
 const uploads_at_once = 4
 
-// How long an upload may wait in all, for those four and for its team to finish clearing out.
+// How long an upload may wait in all. `upload` says what for.
 const max_wait = 10m
 
 const upload_limits = http.Options {
@@ -53,6 +53,15 @@ pub fn add_routes(edit router: http.Router<Text>) {
   router.write("DELETE /teams/:team/lots/:name", delete)
 }
 
+// An upload waits for these, in this order:
+// 1. One of its team's `uploads_at_once` slots, which it keeps to the end.
+// 2. Its body to arrive.
+// 3. Its team's turn to save (turns.stet).
+// 4. If the team is clearing out by then, the end of that (clearing.stet). It gives up the turn
+//    meanwhile, and then goes back to 3.
+//
+// All but the body count toward `max_wait`, and 1 and 4 end with 429 once that's used up. All four
+// count toward the route's time limit.
 fn upload(
   caller: SignedIn<Text>,
   edit out: http.Stream,
@@ -65,8 +74,11 @@ fn upload(
 
   deadline = Clock.monotonic() + max_wait
   response = slots.run_when_free("uploads of {team}", () => uploads_at_once, max_wait, () => {
-    wait_left = deadline - Clock.monotonic()  // The time that the body takes doesn't count.
-    out.with_full_body(body, form => store_when_clear(caller, team, name, form, wait_left))
+    body_began = Clock.monotonic()
+    out.with_full_body(body, form => {
+      body_time = Clock.monotonic() - body_began
+      store_in_turn(caller, team, name, files_in(form), deadline + body_time)
+    })
   })
 
   out.send(
@@ -74,77 +86,80 @@ fn upload(
   )
 }
 
-fn store_when_clear(
+fn store_in_turn(
   caller: SignedIn<Text>,
   team: Str,
   name: Str,
-  form: multipart.Form,
-  wait_left: Duration,
+  sent: [SentFile],
+  deadline: MonotonicTime,
 ) -> Response {
-  deadline = Clock.monotonic() + wait_left
-  loop {
-    if store_files(caller, team, name, form) is some(response) { return response }
-    clearing.wait_for_clear_out(team, deadline)
-  }
-}
-
-// Returns none, having stored nothing, if the team is clearing out when its turn comes.
-fn store_files(caller: SignedIn<Text>, team: Str, name: Str, form: multipart.Form) -> Response? {
   // The turn is that of the team whose lot is stored.
   claim before turns.in_turn(name_in_line, _, _) { name_in_line == team }
   claim before bulk.put_all(_, owner, _, _, _) { owner.team() == team }
 
-  kinds = kinds_of(form)
-  contents = form.files.map(file => file.content[..])
-  turns.in_turn(team, contents, () => clearing.store_unless_clearing_out(team, () => {
-    attachments.create_many(
-      rules.caller(caller),
-      team,
-      database.upload_folder(),
-      contents,
-      database,
-      (state, tx, stored) => {
-        files = List.filled_by(stored.size, at => {
-          LotFile {
-            kind: kinds[at],
-            name: form.files[at].header.client_file_name,
-            file: stored[at],
-          }
-        })
+  loop {
+    stored = turns.in_turn(team, contents_of(sent), () => {
+      clearing.store_unless_clearing_out(team, () => store_files(caller, team, name, sent))
+    })
 
-        viewer = access.admit_uploader(state, tx.members, caller, team)
-        save(edit state, edit tx, viewer, name, LotFiles { all: files }, contents)
-      },
-    )
-  }))
+    if stored is some(response) { return response }
+    clearing.wait_for_clear_out(team, deadline)
+  }
 }
 
-// Returns the kind of each of the form's files. It refuses a part that it doesn't know, since a map
-// that was skipped would change the lot's numbers.
-fn kinds_of(form: multipart.Form) -> List<FileKind> {
+// Writes the files to the disk, and then saves the lot in one change.
+fn store_files(caller: SignedIn<Text>, team: Str, name: Str, sent: [SentFile]) -> Response {
+  (folder, contents) = (database.upload_folder(), contents_of(sent))
+  attachments.create_many(
+    rules.caller(caller),
+    team,
+    folder,
+    contents,
+    database,
+    (state, tx, stored) => {
+      viewer = access.admit_uploader(state, tx.members, caller, team)
+      save(edit state, edit tx, viewer, name, as_lot_files(sent, stored), contents)
+    },
+  )
+}
+
+// One of a form's files, before it's stored.
+data SentFile { kind: FileKind, name: Str, content: [u8] }
+
+fn contents_of(sent: [SentFile]) -> List<[u8]> { sent.map(file => file.content) }
+
+// `stored[i]` is where `sent[i]` was written.
+fn as_lot_files(sent: [SentFile], stored: [attachments.File]) -> LotFiles {
+  all = List.filled_by(stored.size, at => {
+    LotFile { kind: sent[at].kind, name: sent[at].name, file: stored[at] }
+  })
+
+  LotFiles { all }
+}
+
+// Refuses a field that it doesn't know, since a map that was skipped would change the lot's
+// numbers.
+fn files_in(form: multipart.Form) -> List<SentFile> {
   error.check(form.fields.all.is_empty(), "Every part has to be a file.", code: "bad_form")
-  var kinds = List<FileKind>()
+  var sent = List<SentFile>()
   for file in form.files {
-    error.check(
-      file.header.client_file_name.size <= 255,
-      "A file's name is too long.",
+    name = file.header.client_file_name
+    error.check(name.size <= 255, "A file's name is too long.", code: "bad_form")
+    kind = FileKind.from_name(file.header.field_name) else fail error.bad_request(
+      "A part has to be named map, traveler, final_test or starts.",
       code: "bad_form",
     )
-    kinds.push(
-      FileKind.from_name(file.header.field_name) else fail error.bad_request(
-        "A part has to be named map, traveler, final_test or starts.",
-        code: "bad_form",
-      )
-    )
+
+    sent.push(SentFile { kind, name, content: file.content })
   }
 
   error.check(
-    lot.is_complete(kinds),
+    lot.is_complete(sent.map(file => file.kind)),
     "Send one traveler, one final_test, and up to {lot_files.max_wafers} maps, one starts, or both.",
     code: "bad_form",
   )
 
-  kinds
+  sent
 }
 
 // Sending the same files again changes nothing, so a script can always retry.

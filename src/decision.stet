@@ -1,6 +1,6 @@
 // Works out what's stored for a lot, from its files and nothing else.
 import ./bulk
-import ./lot { Report, Status, TestCounts, WaferSummary }
+import ./lot { Report, Status, TestScope, WaferSummary }
 import ./lot_files { Sources }
 import ./reconcile { AttributedWafer, Verdict }
 
@@ -61,20 +61,20 @@ pub fn decide(sources: Sources) -> Outcome uses nothing {
   claim if result.status is :reconciled(report) {
     lot_files.read(sources) returns evidence
       and report.counts.started == evidence.wafers.sum(wafer => wafer.dies.size + wafer.unmapped)
-      and if evidence.final_test is :by_lot(totals) {
+      and if evidence.test_results is :by_lot(totals) {
         report.counts.good == totals.good and report.counts.failed == totals.failed
       }
   }
 
   // The harm: a reader takes a wafer's even share for its own counts.
   claim if result.status is :reconciled(report) and lot_files.read(sources) returns evidence {
-    (report.test_counts is :by_wafer) == (evidence.final_test is :by_wafer(_))
+    (report.test_counts is :by_wafer) == (evidence.test_results is :by_wafer(_))
   }
 
   // The harm: a wafer is credited with another's parts.
   claim if result.status is :reconciled(report)
       and lot_files.read(sources) returns evidence
-      and evidence.final_test is :by_wafer(rows) {
+      and evidence.test_results is :by_wafer(rows) {
     every wafer in report.wafers {
       wafer.counts.good == (rows.get(wafer.wafer)?.good else 0)
         and wafer.counts.failed == (rows.get(wafer.wafer)?.failed else 0)
@@ -92,19 +92,19 @@ pub fn decide(sources: Sources) -> Outcome uses nothing {
     return Outcome { status: :rejected(rejection) }
   }
 
-  test_counts: TestCounts = if evidence.final_test is :by_wafer(_) { :by_wafer } else { :by_lot }
+  scope: TestScope = if evidence.test_results is :by_wafer(_) { :by_wafer } else { :by_lot }
   match reconcile.reconcile(evidence) {
     :flagged(flag) => Outcome { status: :flagged(flag) }
     :reconciled(wafers) => Outcome {
-      status: :reconciled(report_on(wafers, test_counts)),
+      status: :reconciled(report_on(wafers, scope)),
       encoded_wafers: wafers.map(bulk.encode_wafer),
     }
   }
 }
 
-fn report_on(wafers: [AttributedWafer], test_counts: TestCounts) -> Report {
+fn report_on(wafers: [AttributedWafer], scope: TestScope) -> Report {
   claim reports_on(result, wafers)
-  claim result.counts == reconcile.count(wafers) and result.test_counts == test_counts
+  claim result.counts == reconcile.count(wafers) and result.test_counts == scope
 
   (counts, summaries) = (reconcile.count(wafers), wafers.map(summarize))
   prove counts.started == summaries.sum(wafer => wafer.counts.started)
@@ -113,7 +113,7 @@ fn report_on(wafers: [AttributedWafer], test_counts: TestCounts) -> Report {
   prove counts.inked == summaries.sum(wafer => wafer.counts.inked)
   prove counts.failed == summaries.sum(wafer => wafer.counts.failed)
   prove counts.unexplained == summaries.sum(wafer => wafer.counts.unexplained)
-  Report { counts, wafers: summaries, test_counts }
+  Report { counts, wafers: summaries, test_counts: scope }
 }
 
 fn summarize(attributed: AttributedWafer) -> WaferSummary {

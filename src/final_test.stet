@@ -5,19 +5,19 @@ spec fn has_wafer_column(source: Source) -> Bool {
   open(source) returns reader and reader.names.has("wafer")
 }
 
-spec fn reports(source: Source, tested: Tested, wafers: [Wafer]) -> Bool {
-  match tested {
+spec fn results_match_file(source: Source, results: TestResults, wafers: [Wafer]) -> Bool {
+  match results {
     :by_lot(totals) => not has_wafer_column(source)
-      and if rows_in<TestRow>(source) returns rows { says(rows, totals) }
+      and if rows_in<TotalsRow>(source) returns rows { totals_match_rows(rows, totals) }
     :by_wafer(parts) => has_wafer_column(source)
       and are_in_lot(parts, wafers)
-      and if rows_in<WaferTestRow>(source) returns rows { says_by_wafer(rows, parts) }
+      and if rows_in<WaferTestRow>(source) returns rows { parts_match_rows(rows, parts) }
   }
 }
 
-fn read_final_test(source: Source, wafers: [Wafer]) -> Tested {
+fn read_final_test(source: Source, wafers: [Wafer]) -> TestResults {
   claim if succeeds { next_row never failed }
-  claim if succeeds { reports(source, result, wafers) }
+  claim if succeeds { results_match_file(source, result, wafers) }
 
   if open(source).names.has("wafer") {
     :by_wafer(read_wafer_parts(source, wafers))
@@ -26,33 +26,33 @@ fn read_final_test(source: Source, wafers: [Wafer]) -> Tested {
   }
 }
 
-data TestRow is csv.Csv, FileRow { good: u32, failed: u32 }
+data TotalsRow is csv.Csv, FileRow { good: u32, failed: u32 }
 
-spec fn says(rows: [TestRow], counts: FinalTest) -> Bool {
-  rows == [TestRow { good: counts.good, failed: counts.failed }]
+spec fn totals_match_rows(rows: [TotalsRow], counts: PartCounts) -> Bool {
+  rows == [TotalsRow { good: counts.good, failed: counts.failed }]
 }
 
 // A second row could be a total or a retest, so adding rows up might count a part twice.
-fn read_totals(source: Source) -> FinalTest {
-  claim if succeeds and rows_in<TestRow>(source) returns rows { says(rows, result) }
+fn read_totals(source: Source) -> PartCounts {
+  claim if succeeds and rows_in<TotalsRow>(source) returns rows { totals_match_rows(rows, result) }
 
   var reader = open(source)
-  row = next_row<TestRow>(source, edit reader)
+  row = next_row<TotalsRow>(source, edit reader)
     else fail Rejection { reason: "{source.name}: it has no counts" }
-  if next_row<TestRow>(source, edit reader) is not none {
+  if next_row<TotalsRow>(source, edit reader) is not none {
     fail Rejection { reason: "{source.name}: it has more than one row" }
   }
 
   // `rows_in` makes the same two calls, and so ends with this one row.
-  prove if rows_in<TestRow>(source) returns _ {
-    rows_in<TestRow>.given(source).after(0).rows.is_empty()
+  prove if rows_in<TotalsRow>(source) returns _ {
+    rows_in<TotalsRow>.given(source).after(0).rows.is_empty()
   }
 
-  prove if rows_in<TestRow>(source) returns _ {
-    rows_in<TestRow>.given(source).after(1).rows == [row]
+  prove if rows_in<TotalsRow>(source) returns _ {
+    rows_in<TotalsRow>.given(source).after(1).rows == [row]
   }
 
-  FinalTest { good: row.good, failed: row.failed }
+  PartCounts { good: row.good, failed: row.failed }
 }
 
 // This takes any label, so that a row such as `Grand total` is named in its problem.
@@ -61,10 +61,10 @@ data WaferTestRow is csv.Csv, FileRow { wafer: Label, good: u32, failed: u32 }
 
 // Each row's counts are under its own wafer's name, which no other row has, and there are no
 // others.
-spec fn says_by_wafer(rows: [WaferTestRow], parts: PartsByWafer) -> Bool {
+spec fn parts_match_rows(rows: [WaferTestRow], parts: PartsByWafer) -> Bool {
   parts.size == rows.size
     and every row in rows {
-      parts.get(row.wafer) == FinalTest { good: row.good, failed: row.failed }
+      parts.get(row.wafer) == PartCounts { good: row.good, failed: row.failed }
     }
     and every name, _ in parts { rows.any(row => row.wafer == name) }
 }
@@ -75,7 +75,9 @@ spec fn are_in_lot(parts: PartsByWafer, wafers: [Wafer]) -> Bool {
 
 fn read_wafer_parts(source: Source, wafers: [Wafer]) -> PartsByWafer {
   claim if succeeds { are_in_lot(result, wafers) and not result.is_empty() }
-  claim if succeeds and rows_in<WaferTestRow>(source) returns rows { says_by_wafer(rows, result) }
+  claim if succeeds and rows_in<WaferTestRow>(source) returns rows {
+    parts_match_rows(rows, result)
+  }
 
   names = Set.of(wafers.map(wafer => wafer.name))
   var reader = open(source), parts = PartsByWafer()
@@ -86,7 +88,7 @@ fn read_wafer_parts(source: Source, wafers: [Wafer]) -> PartsByWafer {
     invariant if rows_in<WaferTestRow>(source) returns _ {
       identical(reader, rows_in<WaferTestRow>.given(source).after(done).reader)
         and if stray is none and repeated is none {
-          says_by_wafer(rows_in<WaferTestRow>.given(source).after(done).rows, parts)
+          parts_match_rows(rows_in<WaferTestRow>.given(source).after(done).rows, parts)
         }
     }
 
@@ -96,7 +98,7 @@ fn read_wafer_parts(source: Source, wafers: [Wafer]) -> PartsByWafer {
     } else if parts.has(row.wafer) {
       repeated = first_of(repeated, row.wafer)
     } else {
-      parts[row.wafer] = FinalTest { good: row.good, failed: row.failed }
+      parts[row.wafer] = PartCounts { good: row.good, failed: row.failed }
     }
   }
 

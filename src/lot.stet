@@ -31,11 +31,12 @@ fn LotFiles.fingerprints(self) -> List<Text> {
 
 pub data WaferSummary { wafer: Text, scrap: Scrap?, counts: Counts }
 
-// How final test gave its counts. A wafer's are exact only if it's `by_wafer`.
-pub type TestCounts = by_lot | by_wafer
+// What each of final test's rows covers. A wafer's counts are exact only if it's `by_wafer`.
+pub type TestScope = by_lot | by_wafer
 
-// The default is for the reports that were stored before final test could be by wafer.
-pub data Report { counts: Counts, wafers: List<WaferSummary>, test_counts: TestCounts = :by_lot }
+// `test_counts` is named as it is in replies. Its default is for the reports that were stored
+// before final test could be by wafer.
+pub data Report { counts: Counts, wafers: List<WaferSummary>, test_counts: TestScope = :by_lot }
 pub type Status = queued | reconciled(Report) | flagged(Flag) | rejected(Rejection)
 
 // Corrected files may take the place of those that couldn't be reconciled.

@@ -11,7 +11,9 @@ part traveler
 part wafer_maps
 
 import csv
-import ./reconcile { Die, Evidence, FinalTest, PartsByWafer, Scrap, ScrapCause, Tested, Wafer }
+import ./reconcile {
+  Die, Evidence, PartCounts, PartsByWafer, Scrap, ScrapCause, TestResults, Wafer,
+}
 
 // A carrier holds 25 wafers. Each one's counts are kept in memory, so there has to be a limit.
 pub const max_wafers = 200
@@ -62,7 +64,7 @@ pub fn read(sources: Sources) -> Evidence uses nothing {
 
   // The traveler: each wafer was lost at the first step that lists it.
   claim if succeeds and rows_in<TravelerRow>(sources.traveler) returns steps {
-    follows(result.wafers, steps)
+    scraps_match_steps(result.wafers, steps)
   }
 
   // The harm: a wafer that the traveler lists is taken for whole, or another is written off.
@@ -82,7 +84,7 @@ pub fn read(sources: Sources) -> Evidence uses nothing {
 
   // Final test: the counts are the file's, for the whole lot or for each wafer that it names.
   claim if succeeds {
-    reports(sources.final_test, result.final_test, result.wafers)
+    results_match_file(sources.final_test, result.test_results, result.wafers)
   }
 
   // A rejection gives the first problem that's found, so the order of these steps matters to users.
@@ -96,8 +98,8 @@ pub fn read(sources: Sources) -> Evidence uses nothing {
   }
 
   if starts is some(listed) { add_unmapped_dies(listed, edit wafers) }
-  final_test = read_final_test(sources.final_test, wafers)
-  Evidence { wafers, final_test }
+  test_results = read_final_test(sources.final_test, wafers)
+  Evidence { wafers, test_results }
 }
 
 // Of several wafers that have one problem, a rejection names the same one in any order of the rows.

@@ -46,7 +46,7 @@ test "the three kinds of file are lined up" {
   expect lot.wafers[0].scrap is none
   expect lot.wafers[1].scrap == Scrap { step: "etch", cause: :scrapped }
   expect lot.wafers[2].scrap == Scrap { step: "etch", cause: :broken }
-  expect lot.final_test == :by_lot(FinalTest { good: 1, failed: 2 })
+  expect lot.test_results == :by_lot(PartCounts { good: 1, failed: 2 })
 }
 
 fn scrap_after(steps: Str) -> Scrap? {
@@ -107,7 +107,7 @@ test "a final test that has a wafer column is by wafer, even with one row" {
   expect read_texts(
     [two_wafers],
     final_test: "\u{feff}Failed, WAFER ,good\r\n2, W2 ,1\r\n",
-  ).final_test == :by_wafer(Map.of_pairs([("W2", FinalTest { good: 1, failed: 2 })]))
+  ).test_results == :by_wafer(Map.of_pairs([("W2", PartCounts { good: 1, failed: 2 })]))
 }
 
 test "a final test by wafer needs rows, each for a different wafer of the lot" {
@@ -275,7 +275,8 @@ fn read_model(lot: ModelLot) -> Evidence {
 test "a generated lot is read as the model says" (draw: Draw) {
   lot = draw.lot()
   evidence = read_model(lot)
-  expect evidence.final_test == :by_lot(FinalTest { good: u32(lot.good), failed: u32(lot.failed) })
+  expect evidence.test_results
+    == :by_lot(PartCounts { good: u32(lot.good), failed: u32(lot.failed) })
   expect evidence.wafers.map(wafer => wafer.name).join(" ")
     == lot.wafers().map(name => name.label).join(" ")
   for at, name in lot.wafers() {

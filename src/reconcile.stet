@@ -14,15 +14,16 @@ pub data Wafer { name: Text, scrap: Scrap?, dies: List<Die>, unmapped: u32 = 0 }
 
 pub fn Wafer.started(self) -> Int { @dies.size + @unmapped }
 
-pub data FinalTest { good: u32, failed: u32 }
+// A part is a die that was assembled, and then reached final test.
+pub data PartCounts { good: u32, failed: u32 }
 
-pub type PartsByWafer = Map<Text, FinalTest>
+pub type PartsByWafer = Map<Text, PartCounts>
 
 // Final test gives the lot's totals, or else each tested wafer's counts under its name.
-pub type Tested = by_lot(FinalTest) | by_wafer(PartsByWafer)
+pub type TestResults = by_lot(PartCounts) | by_wafer(PartsByWafer)
 
 // What a lot's files say, once they're lined up.
-pub data Evidence { wafers: List<Wafer>, final_test: Tested }
+pub data Evidence { wafers: List<Wafer>, test_results: TestResults }
 
 // The maps and the traveler say which dies were scrapped or inked. Final test only says how many
 // met each other fate, so those are allocated among the dies that went to assembly.
@@ -42,8 +43,8 @@ pub fn AttributedWafer.fate_at(self, at: Size) -> Fate { @fates.get(at) else :sc
 pub type FlagReason = too_many_good | too_many_tested
 
 // `allowed` is how many dies were neither scrapped nor inked. The numbers are those of `wafer`, or
-// the whole lot's if that's none.
-pub data Flag { reason: FlagReason, allowed: Size, final_test: FinalTest, wafer: Text? = none }
+// the whole lot's if that's none. These fields are stored, and sent in replies, under these names.
+pub data Flag { reason: FlagReason, allowed: Size, final_test: PartCounts, wafer: Text? = none }
 
 pub type Verdict = reconciled(List<AttributedWafer>) | flagged(Flag)
 
@@ -74,33 +75,33 @@ spec fn keeps_dies(attributed: [AttributedWafer], wafers: [Wafer]) -> Bool {
   }
 }
 
-spec fn is_too_many(parts: FinalTest, allowed: Int) -> Bool {
+spec fn is_too_many(parts: PartCounts, allowed: Int) -> Bool {
   Int(parts.good) + Int(parts.failed) > allowed
 }
 
-spec fn explains(flag: Flag, parts: FinalTest, allowed: Int) -> Bool {
+spec fn explains(flag: Flag, parts: PartCounts, allowed: Int) -> Bool {
   is_too_many(parts, allowed)
     and flag.allowed == allowed
     and flag.final_test == parts
     and (flag.reason == :too_many_good) == (parts.good > allowed)
 }
 
-spec fn has_parts(wafers: [AttributedWafer], parts: FinalTest, allowed: Int) -> Bool {
+spec fn has_parts(wafers: [AttributedWafer], parts: PartCounts, allowed: Int) -> Bool {
   total(wafers, :good) == parts.good
     and total(wafers, :failed) == parts.failed
     and total(wafers, :unexplained) == allowed - parts.good - parts.failed
 }
 
 // A wafer with no row had no parts tested.
-pub spec fn parts_of(wafer: Wafer, rows: PartsByWafer) -> FinalTest {
-  rows.get(wafer.name) else FinalTest { good: 0, failed: 0 }
+pub spec fn parts_of(wafer: Wafer, rows: PartsByWafer) -> PartCounts {
+  rows.get(wafer.name) else PartCounts { good: 0, failed: 0 }
 }
 
 spec fn fits(wafer: Wafer, rows: PartsByWafer) -> Bool {
   not is_too_many(parts_of(wafer, rows), parts_allowed([wafer]))
 }
 
-spec fn follows_totals(verdict: Verdict, wafers: [Wafer], totals: FinalTest) -> Bool {
+spec fn verdict_matches_totals(verdict: Verdict, wafers: [Wafer], totals: PartCounts) -> Bool {
   allowed = parts_allowed(wafers)
   match verdict {
     :flagged(flag) => explains(flag, totals, allowed) and flag.wafer is none
@@ -109,7 +110,7 @@ spec fn follows_totals(verdict: Verdict, wafers: [Wafer], totals: FinalTest) -> 
 }
 
 // The flag is for the first wafer that doesn't fit. If they all do, each has its own row's parts.
-spec fn follows_rows(verdict: Verdict, wafers: [Wafer], rows: PartsByWafer) -> Bool {
+spec fn verdict_matches_rows(verdict: Verdict, wafers: [Wafer], rows: PartsByWafer) -> Bool {
   match verdict {
     :flagged(flag) => any at in 0..wafers.size {
       flag.wafer == wafers[at].name
@@ -125,15 +126,15 @@ spec fn follows_rows(verdict: Verdict, wafers: [Wafer], rows: PartsByWafer) -> B
 
 pub fn reconcile(lot: Evidence) -> Verdict uses nothing {
   claim if result is :reconciled(wafers) { keeps_dies(wafers, lot.wafers) }
-  claim match lot.final_test {
-    :by_lot(totals) => follows_totals(result, lot.wafers, totals)
-    :by_wafer(rows) => follows_rows(result, lot.wafers, rows)
+  claim match lot.test_results {
+    :by_lot(totals) => verdict_matches_totals(result, lot.wafers, totals)
+    :by_wafer(rows) => verdict_matches_rows(result, lot.wafers, rows)
   }
 
   // The harm: a yield review is never shown more good dies than could have been built.
   claim if result is :reconciled(wafers) { total(wafers, :good) <= parts_allowed(lot.wafers) }
 
-  match lot.final_test {
+  match lot.test_results {
     :by_lot(totals) => share_out(lot.wafers, totals)
     :by_wafer(rows) => share_out_by_wafer(lot.wafers, rows)
   }
@@ -141,12 +142,12 @@ pub fn reconcile(lot: Evidence) -> Verdict uses nothing {
 
 // Treats each wafer as a lot of its own.
 fn share_out_by_wafer(wafers: [Wafer], rows: PartsByWafer) -> Verdict {
-  claim follows_rows(result, wafers, rows)
+  claim verdict_matches_rows(result, wafers, rows)
   claim if result is :reconciled(shared) { keeps_dies(shared, wafers) }
 
   var attributed = List<AttributedWafer>()
   for at, wafer in wafers {
-    parts = rows.get(wafer.name) else FinalTest { good: 0, failed: 0 }
+    parts = rows.get(wafer.name) else PartCounts { good: 0, failed: 0 }
     match share_out(wafers[at..at + 1], parts) {
       :flagged(flag) => return :flagged(Flag { ..flag, wafer: wafer.name })
       :reconciled(alone) => attributed.extend(alone)
@@ -157,11 +158,11 @@ fn share_out_by_wafer(wafers: [Wafer], rows: PartsByWafer) -> Verdict {
 }
 
 // Spreads the parts evenly over the wafers' dies that went to assembly.
-fn share_out(wafers: [Wafer], parts: FinalTest) -> Verdict {
-  claim follows_totals(result, wafers, parts)
+fn share_out(wafers: [Wafer], parts: PartCounts) -> Verdict {
+  claim verdict_matches_totals(result, wafers, parts)
   claim if result is :reconciled(shared) { keeps_dies(shared, wafers) }
 
-  FinalTest { good, failed } = parts
+  PartCounts { good, failed } = parts
   assembled = count_assembled(wafers)
   unexplained = Size.of(assembled - good - failed) else {
     reason: FlagReason = if good > assembled { :too_many_good } else { :too_many_tested }

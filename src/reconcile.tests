@@ -9,7 +9,7 @@ fn wafer_of(map: Str, scrap: Scrap? = none) -> Wafer {
 }
 
 fn verdict_of(wafers: [Wafer], good: u32, failed: u32) -> Verdict {
-  reconcile(Evidence { wafers, final_test: :by_lot(FinalTest { good, failed }) })
+  reconcile(Evidence { wafers, test_results: :by_lot(PartCounts { good, failed }) })
 }
 
 fn attributed(wafers: [Wafer], good: u32, failed: u32) -> List<AttributedWafer> {
@@ -63,8 +63,8 @@ test "wafers that are alike get nearly equal shares" (good: u8, failed: u8) {
 
 test "a wafer's own parts are spread evenly within it" (good: u8, failed: u8) {
   wafers = [Wafer { ..wafer_of("...."), name: "untested" }, wafer_of(".".repeat(550))]
-  final_test = Tested.by_wafer(Map.of_pairs([("W", FinalTest { good, failed })]))
-  :reconciled(shared) = reconcile(Evidence { wafers, final_test }) else panic("it was flagged")
+  test_results = TestResults.by_wafer(Map.of_pairs([("W", PartCounts { good, failed })]))
+  :reconciled(shared) = reconcile(Evidence { wafers, test_results }) else panic("it was flagged")
   expect shared[0].fates == List.filled(4, Fate.unexplained)
   for fifth in shared[1].fates.chunks(110) {
     expect (fifth.count(fate => fate == :good) * 5 - good).abs() < 10

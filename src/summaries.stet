@@ -5,7 +5,7 @@ import server/http { Request, SignedIn }
 import server/members { Members }
 import server/verbs { Verbs }
 import ./access
-import ./lot { FileKind, Lot, TestCounts, WaferSummary }
+import ./lot { FileKind, Lot, TestScope, WaferSummary }
 import ./reconcile { Counts, Flag }
 import ./state { database, State }
 
@@ -20,7 +20,7 @@ pub data Summary {
   lot: Text,
   status: StatusName = :queued,
   counts: Counts? = none,
-  test_counts: TestCounts? = none,
+  test_counts: TestScope? = none,
   flag: Flag? = none,
   problem: Text? = none,
   uploaded_at: Moment,

@@ -28,7 +28,7 @@ spec fn loss_of(steps: [TravelerRow], name: Str) -> Scrap? {
   none
 }
 
-spec fn follows(wafers: [Wafer], steps: [TravelerRow]) -> Bool {
+spec fn scraps_match_steps(wafers: [Wafer], steps: [TravelerRow]) -> Bool {
   every wafer in wafers { wafer.scrap == loss_of(steps, wafer.name) } and every name: Text {
     if is_listed(steps, name) { has_wafer(wafers, name) }
   }
@@ -56,7 +56,9 @@ data UnknownLostWafer { wafer: Text, scrap: Scrap }
 fn apply_traveler(traveler: Source, edit wafers: List<Wafer>) {
   proved require names_differ(wafers), every wafer in wafers { wafer.scrap is none }
   claim if succeeds { has_same_dies(wafers, old wafers) }
-  claim if succeeds and rows_in<TravelerRow>(traveler) returns steps { follows(wafers, steps) }
+  claim if succeeds and rows_in<TravelerRow>(traveler) returns steps {
+    scraps_match_steps(wafers, steps)
+  }
 
   positions = Map.of_pairs(List.filled_by(wafers.size, at => (wafers[at].name, at)))
   var reader = open(traveler), has_steps = false
@@ -65,7 +67,7 @@ fn apply_traveler(traveler: Source, edit wafers: List<Wafer>) {
     invariant done >= 0 and has_same_dies(wafers, old wafers) and is_index_of(positions, wafers)
     invariant if rows_in<TravelerRow>(traveler) returns _ {
       identical(reader, rows_in<TravelerRow>.given(traveler).after(done).reader)
-        and follows(wafers, rows_in<TravelerRow>.given(traveler).after(done).rows)
+        and scraps_match_steps(wafers, rows_in<TravelerRow>.given(traveler).after(done).rows)
     }
 
     spec done += 1
@@ -83,7 +85,7 @@ fn apply_step(row: TravelerRow, positions: Positions, edit wafers: List<Wafer>) 
   claim if succeeds { has_same_dies(wafers, old wafers) }
   claim if succeeds {
     every earlier: List<TravelerRow> {
-      if follows(old wafers, earlier) { follows(wafers, earlier + [row]) }
+      if scraps_match_steps(old wafers, earlier) { scraps_match_steps(wafers, earlier + [row]) }
     }
   }
 

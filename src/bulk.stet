@@ -1,5 +1,5 @@
-// The parts of a lot that are too large to keep in memory. They're in a table on disk, so they're
-// saved and removed in the same change as the lot's row.
+// A lot's files and dies, which are too large to keep in memory. They're in a table on disk, so
+// they're saved and removed in the same change as the lot's row.
 import bytes { Bytes }
 import error
 import server/private_rows { Private }
@@ -18,34 +18,40 @@ pub type Chunks = store.Table<(Text, Text, Int, Int), Private<Chunk>, store.OnDi
 
 const chunk_size = 256 << 10
 
-// One file or wafer of an upload.
-pub data Part { upload_id: Str, kind: Kind, at: Size }
+// Where one file or wafer of an upload is kept.
+pub data Address { upload_id: Str, kind: Kind, at: Size }
 
-fn Part.key(self, chunk_at: Int) -> (Text, Text, Int, Int) {
+fn Address.key(self, chunk_at: Int) -> (Text, Text, Int, Int) {
   (@upload_id, @kind.name, @at, chunk_at)
 }
 
-// The part's first `count` chunks are those of `content`, and it has no others.
-spec fn has_chunks(chunks: Chunks, viewer: Viewer, part: Part, content: [u8], count: Int) -> Bool {
+// The first `count` chunks at the address are those of `content`, and there are no others.
+spec fn has_chunks(
+  chunks: Chunks,
+  viewer: Viewer,
+  address: Address,
+  content: [u8],
+  count: Int,
+) -> Bool {
   every n: Int {
     if 0 <= n < count {
-      chunks.row(part.key(n)) is some(row)
+      chunks.row(address.key(n)) is some(row)
         and viewer.read(row) is some(chunk)
         and n * chunk_size < content.size
         and chunk.content == content[n * chunk_size..min(n * chunk_size + chunk_size, content.size)]
     } else {
-      chunks.row(part.key(n)) is none
+      chunks.row(address.key(n)) is none
     }
   }
 }
 
-pub spec fn holds(chunks: Chunks, viewer: Viewer, part: Part, content: [u8]) -> Bool {
-  has_chunks(chunks, viewer, part, content, (content.size + chunk_size - 1) / chunk_size)
+pub spec fn holds(chunks: Chunks, viewer: Viewer, address: Address, content: [u8]) -> Bool {
+  has_chunks(chunks, viewer, address, content, (content.size + chunk_size - 1) / chunk_size)
 }
 
-spec fn differ_only_in_part(chunks: Chunks, before: Chunks, part: Part) -> Bool {
+spec fn differ_only_at(chunks: Chunks, before: Chunks, address: Address) -> Bool {
   every key: (Text, Text, Int, Int) {
-    key == part.key(key.3) or identical(chunks.row(key), before.row(key))
+    key == address.key(key.3) or identical(chunks.row(key), before.row(key))
   }
 }
 
@@ -67,7 +73,7 @@ pub spec fn holds_all(
   contents: [[u8]],
 ) -> Bool {
   every at in 0..contents.size {
-    holds(chunks, viewer, Part { upload_id, kind, at }, contents[at])
+    holds(chunks, viewer, Address { upload_id, kind, at }, contents[at])
   }
 }
 
@@ -87,33 +93,33 @@ pub fn put_all(edit chunks: Chunks, viewer: Viewer, upload_id: Str, kind: Kind, 
         }
     }
 
-    put(edit chunks, viewer, Part { upload_id, kind, at }, content)
+    put(edit chunks, viewer, Address { upload_id, kind, at }, content)
   }
 }
 
-fn put(edit chunks: Chunks, viewer: Viewer, part: Part, content: [u8]) {
-  claim if holds(old chunks, viewer, part, []) { holds(chunks, viewer, part, content) }
-  claim differ_only_in_part(chunks, old chunks, part)
+fn put(edit chunks: Chunks, viewer: Viewer, address: Address, content: [u8]) {
+  claim if holds(old chunks, viewer, address, []) { holds(chunks, viewer, address, content) }
+  claim differ_only_at(chunks, old chunks, address)
 
   for n in 0..content.size.ceil_div(chunk_size) {
-    invariant if holds(old chunks, viewer, part, []) {
-      has_chunks(chunks, viewer, part, content, n)
+    invariant if holds(old chunks, viewer, address, []) {
+      has_chunks(chunks, viewer, address, content, n)
     }
 
     chunk = Chunk { content: content[n * chunk_size..].first_items(chunk_size) }
-    chunks.insert(part.key(n), Private(viewer.team(), chunk))
+    chunks.insert(address.key(n), Private(viewer.team(), chunk))
   }
 }
 
-pub fn get(chunks: Chunks, viewer: Viewer, part: Part) -> List<u8> {
+pub fn get(chunks: Chunks, viewer: Viewer, address: Address) -> List<u8> {
   claim every stored: List<u8> {
-    if holds(chunks, viewer, part, stored) { succeeds and result == stored }
+    if holds(chunks, viewer, address, stored) { succeeds and result == stored }
   }
 
   var content = List<u8>(), n = 0
-  while chunks.get(part.key(n)) is some(row) {
+  while chunks.get(address.key(n)) is some(row) {
     invariant every stored: List<u8> {
-      if holds(chunks, viewer, part, stored) {
+      if holds(chunks, viewer, address, stored) {
         content == stored[..min(n * chunk_size, stored.size)]
       }
     }

@@ -59,7 +59,7 @@ fn encoded_wafer(state: State, viewer: Viewer, name: Str, upload_id: Str, at: Si
     fail error.conflict("The lot was replaced.", code: "replaced")
   }
 
-  bulk.get(state.chunks, viewer, bulk.Part { upload_id, kind: :wafer, at })
+  bulk.get(state.chunks, viewer, bulk.Address { upload_id, kind: :wafer, at })
 }
 
 type PageSize = Int where 1 <= it <= 10_000

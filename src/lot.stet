@@ -53,6 +53,6 @@ pub data Lot {
 }
 
 // Where one of the lot's files or wafers is kept.
-pub fn Lot.part(self, kind: bulk.Kind, at: Size) -> bulk.Part {
-  bulk.Part { upload_id: @upload_id, kind, at }
+pub fn Lot.address(self, kind: bulk.Kind, at: Size) -> bulk.Address {
+  bulk.Address { upload_id: @upload_id, kind, at }
 }

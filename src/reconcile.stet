@@ -243,7 +243,7 @@ fn Shares.take_next(edit self, whole: Shares) -> Fate {
 
 data Progress { left: Size, whole: Size }
 
-// Whether this share's next die is due before the other's. A die is due at the middle of its part
+// Whether this share's next die is due before the other's. A die is due at the middle of its slice
 // of the share, which puts a lone loss in the middle of the lot.
 fn Progress.is_behind(self, other: Progress) -> Bool {
   if @left == 0 { return false }

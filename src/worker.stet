@@ -139,7 +139,7 @@ fn load_each(state: State, job: jobs.Job<Ticket>, queued: Lot, kind: FileKind) -
   var sources = List<Source>()
   for at, file in queued.files.all {
     if file.kind != kind { continue }
-    content = bulk.get(state.chunks, access.admit_job(job), queued.part(:source, at))
+    content = bulk.get(state.chunks, access.admit_job(job), queued.address(:source, at))
     sources.push(Source { name: file.name, content })
   }
 

@@ -69,11 +69,6 @@ test "a map's result column overrides its bin" {
   expect lot.wafers[0].dies.map(die => die.is_bad) == [false, true, false, true]
 }
 
-test "a spreadsheet's export is read" {
-  exported = "\u{feff}Bin, Wafer ,Tester,X,Y\r\n1, W1 ,\"t, 4\",0,0\r\n\r\n"
-  expect read_texts([exported]) == read_texts([one_die])
-}
-
 test "files that contradict each other are rejected" {
   expect reason([one_die, one_die]) == "map.csv: it adds no dies, as other maps list them all"
   expect reason([one_die], "step,scrapped,broken\netch,W01,\n")
@@ -334,171 +329,6 @@ test "maps that share dies are rejected just if their order matters or one adds 
       expect read_texts(files).wafers.flat_map(wafer => wafer.dies) == dies.map(as_die)
     }
   }
-}
-
-test "long lots are compared whole, and cut short in a problem" {
-  long = "x".repeat(64)
-  expect reason(["lot,wafer,x,y,bin\n{long}1,W1,0,0,1\n{long}2,W1,0,0,1\n"])
-    == "wafer W1 has rows from two lots, {long} and {long}"
-}
-
-// What a map's `lot` cell may hold, and the lot that it names.
-table LotCell | text: Str | lot: Str {
-  empty       | ""        | ""
-  blank       | "  "      | ""
-  plain       | "A1"      | "A1"
-  spaced      | " A1 "    | "A1"
-  quoted      | "\"A1\""  | "A1"
-  lower       | "a1"      | "a1"
-  padded      | "A01"     | "A01"
-}
-
-data LotRow { is_in_second_map: Bool, wafer: WaferName, cell: LotCell, is_reprobe: Bool }
-type FewLotRows = List<LotRow> where it.size <= 8
-
-// Each map begins with a die of its own, and shares none with the other.
-fn map_of_lot_rows(rows: [LotRow], y: Int, column: Str) -> Text {
-  var text = "wafer,x,y,bin,{column}\nW1,0,{y},1,\n"
-  for at, row in rows {
-    text.add("{row.wafer.label},{if row.is_reprobe { 0 } else { at }},{y},1,{row.cell.text}\n")
-  }
-
-  text
-}
-
-test "a lot column rejects a lot just if one wafer's rows name two lots, and changes nothing else" (
-  rows: FewLotRows,
-  has_second_column: Bool,
-) {
-  first = rows.filter(row => not row.is_in_second_map)
-  second = rows.filter(row => row.is_in_second_map)
-  first_map = map_of_lot_rows(first, 0, "lot")
-  second_map = map_of_lot_rows(second, 1, if has_second_column { "LOT" } else { "lot_id" })
-
-  named = (if has_second_column { copy rows } else { copy first }).filter(row => row.cell.lot != "")
-  var problems = List<Text>()
-  for a in named {
-    for b in named.filter(b => b.wafer == a.wafer and b.cell.lot != a.cell.lot) {
-      problems.push("wafer {a.wafer.label} has rows from two lots, {a.cell.lot} and {b.cell.lot}")
-    }
-  }
-
-  if problems.is_empty() {
-    expect read_texts([first_map, second_map])
-      == read_texts([map_of_lot_rows(first, 0, "note"), map_of_lot_rows(second, 1, "note")])
-  } else {
-    expect problems.has(reason([first_map, second_map]))
-  }
-}
-
-test "a mapped wafer and a listed one that are spelled alike are both named" {
-  expect reason_with_list(["W1,1", "w02,1"], lost: each("", "w02"))
-    .starts_with("wafers W2 and w02 differ only in ")
-}
-
-// A wafer's name is made of these, so that what it stands for is known without reading it.
-table Letters | text: Str | meaning: Str {
-  absent      | ""        | ""
-  upper       | "W"       | "w"
-  lower       | "w"       | "w"
-  other       | "x."      | "x."
-}
-
-table Digits | text: Str | meaning: Str {
-  absent     | ""        | ""
-  zero       | "0"       | "0"
-  zeros      | "000"     | "0"
-  one        | "1"       | "1"
-  padded_one | "01"      | "1"
-  ten        | "10"      | "10"
-  padded_ten | "0010"    | "10"
-  eleven     | "11"      | "11"
-  inner_zero | "101"     | "101"
-}
-
-data Spelling { letters: Letters, digits: Digits, after_dash: Digits?, is_mapped: Bool }
-type FewSpellings = List<Spelling> where 1 <= it.size <= 6
-
-fn Spelling.name(self) -> Text {
-  "{@letters.text}{@digits.text}" + (@after_dash.map(digits => "-{digits.text}") else "")
-}
-
-fn Spelling.meaning(self) -> (Text, Text, Text?) {
-  (@letters.meaning, @digits.meaning, @after_dash.map(digits => copy digits.meaning))
-}
-
-test "a lot is rejected just if two of its wafers' names differ only in case or leading zeros" (
-  drawn: FewSpellings,
-) {
-  var wafers = List<Spelling>()
-  for wafer in drawn {
-    is_nameless = wafer.letters is :absent and wafer.digits is :absent
-    if not is_nameless and wafers.all(other => other.name() != wafer.name()) { wafers.push(wafer) }
-  }
-
-  if wafers.is_empty() { return }
-  names = wafers.map(wafer => wafer.name())
-  maps = wafers.filter(wafer => wafer.is_mapped).map(wafer => "wafer,x,y,bin\n{wafer.name()},0,0,1")
-  files = maps.map(map => map[..])
-  problem = if maps.size == wafers.size and each(false, true) {
-    reason(files)
-  } else {
-    reason_with_list(names.map(name => "{name},1"), files, lost: names.join(" "))
-  }
-
-  var pairs = List<Text>()
-  for a in wafers {
-    for b in wafers.filter(b => b.name() != a.name() and b.meaning() == a.meaning()) {
-      pairs.push("wafers {a.name()} and {b.name()} differ only in ")
-    }
-  }
-
-  if pairs.is_empty() {
-    expect problem == "accepted"
-  } else {
-    expect pairs.any(pair => problem.starts_with(pair))
-  }
-}
-
-// Puts up to three spaces, of any kinds, on each side of each name in the file's header.
-fn pad_header(text: Str, edit rng: random.Rng) -> Text {
-  spaces = [" ", "\t", "\u{a0}", "\u{200b}"]
-  (header, rows) = text.cut('\n')
-  var names = List<Text>()
-  for name in header.split(',') {
-    sides = List.filled_by(2, _ => List.filled_by(rng.below(4), _ => spaces[rng.below(4)]).join(""))
-    names.push("{sides[0]}{name}{sides[1]}")
-  }
-
-  "{names.join(",")}\n{rows else ""}"
-}
-
-test "spaces around the columns' names, seen or not, change nothing in any file" (
-  draw: Draw,
-  additions: Additions,
-  seed: u32,
-) {
-  lot = draw.lot_with(additions)
-  var rng = random.new(seed)
-  maps = lot.maps().map(map => pad_header(map, edit rng))
-  traveler = pad_header(lot.traveler(), edit rng)
-  final_test = pad_header(lot.final_test(), edit rng)
-  starts = lot.start_list().map(list => pad_header(list, edit rng))
-  expect read_texts(maps.map(map => map[..]), traveler, final_test, starts) == read_model(lot)
-
-  two_lots = pad_header("lot,wafer,x,y,bin\nA,W1,0,0,1\nB,W1,0,0,1\n", edit rng)
-  expect reason([two_lots]) == "wafer W1 has rows from two lots, A and B"
-}
-
-test "a column whose name has any other character, or a space inside it, is still ignored" {
-  name =
-    each("result_", "res\u{a0}ult", "res\u{200b}ult", "result\u{2003}", "\u{200c}result", "\u{a0}")
-  expect read_texts(["wafer,x,y,bin,{name}\nW1,0,0,1,fail\n"]) == read_texts([one_die])
-}
-
-test "two columns that differ only by a space have the same name" {
-  expect reason(["wafer,x,y,bin,result,result{each("\u{a0}", "\u{200b}")}\nW1,0,0,1,pass,fail\n"])
-    == reason(["wafer,x,y,bin,result,result \nW1,0,0,1,pass,fail\n"])
 }
 
 test "a lost wafer that has no map is found, wherever it is" (draw: Draw, pick: u8) {

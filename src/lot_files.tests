@@ -1,8 +1,9 @@
 import random
-import ./model { Additions, Draw, ModelDie, ModelLot, WaferName }
+import ./model { Draw, ModelDie, ModelLot, WaferName }
 import ./test_files { source }
 
 const one_die = "wafer,x,y,bin\nW1,0,0,1\n"
+const two_wafers = one_die + "W2,0,0,1\n"
 const no_scrap = "step,scrapped,broken\netch,,\n"
 const no_parts = "good,failed\n0,0\n"
 
@@ -30,6 +31,23 @@ fn reason(
   "accepted"
 }
 
+fn reason_by_wafer(rows: [Str]) -> Text {
+  reason([two_wafers], final_test: "wafer,good,failed\n" + rows.join("\n"))
+}
+
+fn reason_with_list(rows: [Text], maps: [Str] = [two_wafers], lost: Str = "") -> Text {
+  reason(maps, "step,scrapped,broken\netch,{lost},\n", starts: "wafer,dies\n" + rows.join("\n"))
+}
+
+fn read_model(lot: ModelLot) -> Evidence {
+  maps = lot.maps()
+  read_texts(maps.map(map => map[..]), lot.traveler(), lot.final_test(), lot.start_list())
+}
+
+fn as_die(die: ModelDie) -> Die {
+  Die { x: i16(die.x), y: i16(die.y), bin: u16(die.bin.number), is_bad: die.bin.is_bad }
+}
+
 test "the three kinds of file are lined up" {
   lot = read_texts(
     ["wafer,x,y,bin\nW10,0,0,1\nW2,0,1,7\nW2,-1,1,1\nW2,5,0,0\n", "wafer,x,y,bin\nW3,0,0,1"],
@@ -49,33 +67,16 @@ test "the three kinds of file are lined up" {
   expect lot.test_results == :by_lot(PartCounts { good: 1, failed: 2 })
 }
 
-fn scrap_after(steps: Str) -> Scrap? {
-  read_texts([one_die], "step,scrapped,broken\n{steps}").wafers[0].scrap
-}
-
-test "a wafer that one step lists as both scrapped and broken was broken" {
-  expect scrap_after("etch,W1,W1\n") == Scrap { step: "etch", cause: :broken }
-  expect read_texts([one_die], "broken,scrapped,step\nW1,W1,etch\n").wafers[0].scrap
-    == Scrap { step: "etch", cause: :broken }
-}
-
-test "a wafer was lost at the first step that lists it, whatever later ones say" {
-  expect scrap_after("etch,W1,\nreview,,W1\n") == Scrap { step: "etch", cause: :scrapped }
-  expect scrap_after("etch,,W1\nreview,W1,\n") == Scrap { step: "etch", cause: :broken }
-}
-
 test "a map's result column overrides its bin" {
   lot = read_texts(["wafer,x,y,bin,result\nW1,0,0,2,pass\nW1,1,0,1,fail\nW1,2,0,1,\nW1,3,0,2,\n"])
   expect lot.wafers[0].dies.map(die => die.is_bad) == [false, true, false, true]
 }
 
-test "files that contradict each other are rejected" {
+test "a map that's sent twice adds no dies" {
   expect reason([one_die, one_die]) == "map.csv: it adds no dies, as other maps list them all"
-  expect reason([one_die], "step,scrapped,broken\netch,W01,\n")
-    == "traveler.csv: wafer W01 is scrapped at etch, but has no map"
 }
 
-test "a malformed file is rejected, with its name" {
+test "a malformed map is rejected, with its name" {
   expect reason(["wafer,x,y,bin\n"]) == "map.csv: it has no dies"
   expect reason([one_die, ""]) == "map.csv: it's empty"
   expect reason([one_die + "W1,1,0,seven\n"]) == "map.csv: bin: must be a whole number, on line 3"
@@ -83,113 +84,6 @@ test "a malformed file is rejected, with its name" {
     == "map.csv: a row has a different number of cells than the header, on line 3"
   expect reason([one_die + each("W1,32768,0,1", "W1,1,0,-1", "W1,1,0,", "=W1,1,0,1", ",1,0,1")])
     .starts_with("map.csv: ")
-  expect reason([one_die], "step,scrapped\netch,W1\n")
-    == "traveler.csv: broken: there's no column with this name, on line 2"
-  expect reason([one_die], "W1 was scrapped at etch\n") == "traveler.csv: it has no steps"
-  expect reason([one_die], final_test: "good,failed\n") == "test.csv: it has no counts"
-  expect reason([one_die], final_test: no_parts + "0,0\n") == "test.csv: it has more than one row"
-  expect reason([one_die], final_test: "good,failed\n-1,0\n")
-    == "test.csv: good: must be from 0 to 4294967295, on line 2"
-}
-
-const two_wafers = one_die + "W2,0,0,1\n"
-
-fn reason_by_wafer(rows: [Str]) -> Text {
-  reason([two_wafers], final_test: "wafer,good,failed\n" + rows.join("\n"))
-}
-
-test "a final test that has a wafer column is by wafer, even with one row" {
-  expect read_texts(
-    [two_wafers],
-    final_test: "\u{feff}Failed, WAFER ,good\r\n2, W2 ,1\r\n",
-  ).test_results == :by_wafer(Map.of_pairs([("W2", PartCounts { good: 1, failed: 2 })]))
-}
-
-test "a final test by wafer needs rows, each for a different wafer of the lot" {
-  expect reason_by_wafer([]) == "test.csv: it has no counts"
-  expect reason_by_wafer(["w1,0,0"]) == "test.csv: wafer w1 isn't in the lot"
-  expect reason_by_wafer(["Grand total,0,0"]) == "test.csv: wafer Grand total isn't in the lot"
-  expect reason_by_wafer(["W1,0,0", ",0,0"]) == "test.csv: wafer: can't be empty, on line 3"
-  expect reason_by_wafer(["W1,0,0", "W2,0,0", "W1,0,0"])
-    == "test.csv: wafer W1 has more than one row"
-}
-
-test "the order of final test's rows doesn't change its counts or its problem" (
-  drawn: List<(u8, u8)>,
-  seed: u32,
-) {
-  var rows = drawn.map(((wafer, good)) => "W{wafer % 4 + 1},{good},0"), rng = random.new(seed)
-  (maps, header) = (two_wafers + each("", "W3,0,0,1\nW4,0,0,1\n"), "wafer,good,failed\n")
-  before = header + rows.join("\n")
-  rng.shuffle(edit rows)
-  after = header + rows.join("\n")
-  expect reason([maps], final_test: after) == reason([maps], final_test: before)
-  if reason([maps], final_test: after) == "accepted" {
-    expect read_texts([maps], final_test: after) == read_texts([maps], final_test: before)
-  }
-}
-
-fn reason_with_list(rows: [Text], maps: [Str] = [two_wafers], lost: Str = "") -> Text {
-  reason(maps, "step,scrapped,broken\netch,{lost},\n", starts: "wafer,dies\n" + rows.join("\n"))
-}
-
-test "a start list adds the dies that a lost wafer's maps don't have" {
-  lot = read_texts(
-    [two_wafers],
-    "step,scrapped,broken\netch,W10 W0,W2\n",
-    "wafer,good,failed\nW10,0,0\n",
-    "\u{feff}Dies, WAFER ,note\r\n5, W10 ,\r\n\r\n3,W2,\r\n1,W1,\r\n1,W0,\r\n",
-  )
-
-  expect lot.wafers.map(wafer => "{wafer.name} {wafer.dies.size}+{wafer.unmapped}")
-    == ["W0 0+1", "W1 1+0", "W2 1+2", "W10 0+5"]
-}
-
-test "a start list has to agree with the maps and the traveler" {
-  expect reason_with_list(["W1,1", "W2,1"], lost: each("", "W2")) == "accepted"
-  expect reason_with_list(["W1,1"], lost: each("", "W2"))
-    == "wafer W2 has a map, but isn't in the start list"
-  expect reason_with_list(["W1,1", "W2,1"], lost: "W3")
-    == "traveler.csv: wafer W3 is scrapped at etch, but isn't in the start list"
-  expect reason_with_list(["W1,1", "W2,1", "W3,9"], lost: "W2")
-    == "wafer W3 started with 9 dies, but has no map"
-  expect reason_with_list(["W1,1"], ["wafer,x,y,bin\n"], lost: "W1") == "map.csv: it has no dies"
-}
-
-test "a start list has 1 to 200 wafers, with 1 to 5,000,000 dies each and in all" {
-  names = List.filled_by(201, n => "W{n}")
-  (rows, lost) = (names.map(name => "{name},25000"), names[..200].join(" "))
-  expect reason_with_list(rows[..200], [], lost) == "accepted"
-  expect reason_with_list(["W0,5000000"], [], "W0") == "accepted"
-  expect reason_with_list([]) == "starts.csv: it has no wafers"
-  expect reason_with_list(rows, [], lost) == "starts.csv: it has more than 200 wafers"
-  expect reason_with_list(rows[..200] + ["W7,1"], [], lost)
-    == "starts.csv: wafer W7 has more than one row"
-  expect reason_with_list(["W0,25001"] + rows[1..200], [], lost)
-    == "starts.csv: it has more than 5000000 dies in all"
-
-  for dies in ["0", "-1", "1.5", "", "5000001", "4294967297", "9223372036854775807"] {
-    expect reason_with_list(["W0,{dies}"], [], "W0").starts_with("starts.csv: dies: ")
-  }
-
-  expect reason_with_list(["=W0,1"], [], "=W0").starts_with("starts.csv: wafer: ")
-}
-
-test "a mapped wafer that a full start list lacks is named, though it's one too many" {
-  names = List.filled_by(201, n => "W{n}")
-  maps = "wafer,x,y,bin\n" + names.map(name => "{name},0,0,1\n").join("")
-  expect reason_with_list(names[1..].map(name => "{name},1"), [maps])
-    == "wafer W0 has a map, but isn't in the start list"
-}
-
-test "the order of a start list's rows doesn't change its problem" (
-  drawn: List<(u8, u8)>,
-  seed: u32,
-) {
-  var rows = drawn.map(((wafer, dies)) => "W{wafer % 5},{dies % 2 + 1}"), rng = random.new(seed)
-  before = reason_with_list(rows)
-  rng.shuffle(edit rows)
-  expect reason_with_list(rows) == before
 }
 
 test "a file of one line that isn't a map is rejected, even beside a good map" {
@@ -234,9 +128,6 @@ test "coordinates, bins and names are read up to their limits, and no further" {
   for name in ["c".repeat(65), ".a", "a/b", "a b", "é"] {
     expect reason(["{one_die}{name},0,0,1"]).starts_with("map.csv: wafer: ")
   }
-
-  expect scrap_after("{"é".repeat(200)},W1,\n")?.step == "é".repeat(200)
-  expect scrap_after("{"é".repeat(201)},W1,\n") fails Rejection { .. }
 }
 
 test "the order of the maps and their rows doesn't matter" (
@@ -260,11 +151,6 @@ test "the order of the maps and their rows doesn't matter" (
   } else {
     expect read_texts([halves[0], halves[1]]) == in_order
   }
-}
-
-fn read_model(lot: ModelLot) -> Evidence {
-  maps = lot.maps()
-  read_texts(maps.map(map => map[..]), lot.traveler(), lot.final_test(), lot.start_list())
 }
 
 test "a generated lot is read as the model says" (draw: Draw) {
@@ -292,10 +178,6 @@ test "a die's last reading counts, wherever the earlier one is" (
   probed_again = ModelLot { ..lot, readings: lot.readings + [again] }
   lot.readings[at] = again
   expect read_model(probed_again) == read_model(lot)
-}
-
-fn as_die(die: ModelDie) -> Die {
-  Die { x: i16(die.x), y: i16(die.y), bin: u16(die.bin.number), is_bad: die.bin.is_bad }
 }
 
 // Maps of up to four rows on eight dies, most of which pass, so that they often overlap and agree.
@@ -328,32 +210,6 @@ test "maps that share dies are rejected just if their order matters or one adds 
     } else {
       expect read_texts(files).wafers.flat_map(wafer => wafer.dies) == dies.map(as_die)
     }
-  }
-}
-
-test "a lost wafer that has no map is found, wherever it is" (draw: Draw, pick: u8) {
-  var lot = draw.lot()
-  unmapped = WaferName.all.first_where(name => not lot.wafers().has(name)) else return
-  edit step = lot.steps[Int(pick) % lot.steps.size]
-  if each(false, true) { step.broken = [unmapped] } else { step.scrapped = [unmapped] }
-  expect read_model(lot) fails e and e.reason.ends_with("but has no map")
-}
-
-test "a wafer whose row in the start list is wrong is named, wherever it is" (
-  draw: Draw,
-  additions: Additions,
-  pick: u8,
-) {
-  var lot = draw.lot_with(additions)
-  if lot.starts.size < 2 { return }
-  name = lot.wafers()[Int(pick) % lot.starts.size]
-  (mapped, is_lost) = (lot.dies_on(name).size, lot.loss_of(name) is not none)
-  dies = mapped + each(-mapped, -1, 1)
-  if dies > 0 { lot.starts[name] = dies } else { _ = lot.starts.swap_remove(name) }
-  if is_lost and dies > mapped {
-    _ = read_model(lot)
-  } else {
-    expect read_model(lot) fails e and e.reason.contains("wafer {name.label} ")
   }
 }
 

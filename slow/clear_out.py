@@ -10,7 +10,7 @@ import urllib.error
 from concurrent.futures import ThreadPoolExecutor
 
 sys.path.insert(0, os.path.join(os.path.dirname(__file__), "..", "test"))
-from load import Team, make_lot, send, start
+from harness import Team, make_lot, running_server, send
 
 SMALL, LARGE = make_lot(wafers=25, side=10), make_lot(wafers=25, side=300)
 
@@ -77,13 +77,10 @@ def try_small_upload_during(busy, urgent):
 
 
 def main():
-    server = start()
-    try:
+    with running_server():
         busy, urgent = Team("ann"), Team("bo")
         try_large_upload_after(busy, urgent)
         try_small_upload_during(busy, urgent)
-    finally:
-        server.kill()
 
 
 if __name__ == "__main__":

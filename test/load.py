@@ -1,88 +1,16 @@
 #!/usr/bin/env python3
 """Tries the built server on the largest uploads, and on bursts, one of them cut short by a kill."""
 import json
-import os
-import subprocess
 import threading
 import time
-import urllib.request
 from concurrent.futures import ThreadPoolExecutor
 
-MAX_BODY = 32 << 20
+from harness import MAX_BODY, ROOM, Team, make_form, make_lot, running_server
+
 MAX_LISTED = 5_000_000
 UNPROBED_COUNTS = dict(
     started=MAX_LISTED, good=0, scrapped=MAX_LISTED, inked=0, failed=0, unexplained=0
 )
-
-
-def start():
-    server = subprocess.Popen([os.environ["PROGRAM"]], stdout=subprocess.PIPE)
-    assert server.stdout.readline(), "the server didn't start"
-    return server
-
-
-def send(token, method, path, body=None, content_type="application/json"):
-    headers = {"content-type": content_type}
-    if token:
-        headers["authorization"] = f"Bearer {token}"
-    request = urllib.request.Request(os.environ["URL"] + path, body, headers, method=method)
-    return urllib.request.build_opener(urllib.request.ProxyHandler({})).open(request, timeout=120)
-
-
-class Team:
-    def __init__(self, name):
-        login = json.dumps({"name": name, "password": "a long password"}).encode()
-        self.token = json.load(send(None, "POST", "/join", login))["token"]
-        team = json.load(send(self.token, "POST", "/teams", json.dumps({"name": name}).encode()))
-        self.lots = f"/teams/{team['id']}/lots"
-
-    def open(self, path):
-        return send(self.token, "GET", self.lots + path)
-
-    def upload(self, lot, form):
-        content_type = "multipart/form-data; boundary=cut"
-        assert send(self.token, "PUT", f"{self.lots}/{lot}", form, content_type).status == 202
-
-    def settled(self, lot):
-        deadline = time.monotonic() + 120
-        while (summary := json.load(self.open(f"/{lot}")))["status"] == "queued":
-            assert time.monotonic() < deadline, f"{lot} is still queued"
-            time.sleep(0.02)
-        return summary
-
-    def counts(self, lot):
-        summary = self.settled(lot)
-        assert summary["status"] == "reconciled", summary
-        return summary["counts"]
-
-    def backlog(self):
-        lots = json.load(self.open("?limit=500"))["lots"]
-        return sum(lot["status"] == "queued" for lot in lots)
-
-
-def make_form(files):
-    form = "".join(
-        f'--cut\r\nContent-Disposition: form-data; name="{name}"; filename="a.csv"\r\n\r\n{text}\r\n'
-        for name, text in files
-    )
-    return (form + "--cut--\r\n").encode()
-
-
-def make_lot(wafers, side):
-    """Returns a form and its counts. Each tenth column is inked, and wafer 2 is broken, if any."""
-    rows = "".join(
-        f"@,{x},{y},{7 if x % 10 == 0 else 1}\n" for x in range(side) for y in range(side)
-    )
-    broken = wafers >= 2
-    started = wafers * side * side
-    scrapped = broken * side * side
-    inked = (wafers - broken) * side * len(range(0, side, 10))
-    good = started - scrapped - inked - 50
-    files = [("map", "wafer,x,y,bin\n" + rows.replace("@", str(n + 1))) for n in range(wafers)]
-    files.append(("traveler", f"step,scrapped,broken\netch,,{2 if broken else ''}\n"))
-    files.append(("final_test", f"good,failed\n{good},43\n"))
-    counts = dict(started=started, good=good, scrapped=scrapped, inked=inked, failed=43)
-    return make_form(files), {**counts, "unexplained": 7}
 
 
 def try_largest(team, lot, wafers, side):
@@ -99,13 +27,12 @@ def try_largest(team, lot, wafers, side):
 
 def try_lopsided(team):
     """A job that runs out of time is tried for ever, so no upload may be too much for one."""
-    room = MAX_BODY - 1000
     for lot, more_map, more_traveler, status in [
-        ("most-steps", "", "a,,\n" * (room // 4), "reconciled"),
-        ("most-listings", "", "a," + "1 " * (room // 2) + ",\n", "reconciled"),
-        ("most-repeats", "1,0,0,1\n" * (room // 8), "", "reconciled"),
-        ("most-cells", "," * room, "", "rejected"),
-        ("longest-name", "", "a," + "x" * room + ",\n", "rejected"),
+        ("most-steps", "", "a,,\n" * (ROOM // 4), "reconciled"),
+        ("most-listings", "", "a," + "1 " * (ROOM // 2) + ",\n", "reconciled"),
+        ("most-repeats", "1,0,0,1\n" * (ROOM // 8), "", "reconciled"),
+        ("most-cells", "," * ROOM, "", "rejected"),
+        ("longest-name", "", "a," + "x" * ROOM + ",\n", "rejected"),
     ]:
         files = [
             ("map", "wafer,x,y,bin\n1,0,0,1\n" + more_map),
@@ -159,13 +86,12 @@ def try_most_files(team):
 
 
 def try_longest_rows_by_wafer(team):
-    room = MAX_BODY - 1000
-    strays = "".join(f"{n:07},0,0\n" for n in range(room // 12))
+    strays = "".join(f"{n:07},0,0\n" for n in range(ROOM // 12))
     for lot, more_starts, more_tests, named in [
-        ("most-starts", "1,1\n" * (room // 4), "", "wafer 1 "),
-        ("most-retests", "", "1,0,0\n" * (room // 6), "wafer 1 "),
+        ("most-starts", "1,1\n" * (ROOM // 4), "", "wafer 1 "),
+        ("most-retests", "", "1,0,0\n" * (ROOM // 6), "wafer 1 "),
         ("most-strays", "", strays, "wafer 0000000 "),
-        ("longest-stray", "", "x" * room + ",0,0\n", "wafer " + "x" * 64 + " "),
+        ("longest-stray", "", "x" * ROOM + ",0,0\n", "wafer " + "x" * 64 + " "),
     ]:
         files = [
             ("starts", "wafer,dies\n1,1\n" + more_starts),
@@ -221,8 +147,7 @@ def try_largest_burst(busy, urgent):
 
 
 def main():
-    server = start()
-    try:
+    with running_server():
         busy, urgent = Team("ann"), Team("bo")
         try_largest(busy, "one-wafer", wafers=1, side=1620)
         try_largest(busy, "most-wafers", wafers=200, side=118)
@@ -241,15 +166,12 @@ def main():
         assert urgent.counts("B1") == counts
         assert busy.backlog() > 0, "the urgent lot came after the whole backlog"
 
-        server.kill()
-        server.wait()
-        server = start()
+    # That server was killed with its backlog still queued.
+    with running_server() as server:
         assert all(busy.counts(f"A{n}") == counts for n in range(100))
 
         server.terminate()
         assert server.wait(30) == 0, "the server didn't stop cleanly"
-    finally:
-        server.kill()
 
 
 if __name__ == "__main__":

@@ -1,6 +1,6 @@
 #!/usr/bin/env python3
 """Tries the built server on the largest uploads in which dies were probed again."""
-from load import MAX_BODY, Team, make_form, start
+from harness import MAX_BODY, Team, make_form, running_server
 
 
 def upload(team, lot, maps, good):
@@ -47,14 +47,11 @@ def try_most_shared(team):
 
 
 def main():
-    server = start()
-    try:
+    with running_server():
         team = Team("ann")
         try_one_die(team)
         try_every_die_twice(team)
         try_most_shared(team)
-    finally:
-        server.kill()
 
 
 if __name__ == "__main__":

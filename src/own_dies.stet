@@ -1,30 +1,7 @@
 // Finds a map that adds no dies to its lot, because other maps list them all.
 part of lot_files
 
-fn require_own_dies(maps: [Source], groups: ReadingsByWafer) {
-  proved require every _, readings in groups { are_by_place(readings) }
-  claim if succeeds {
-    every map in 0..maps.size {
-      any _, readings in groups { has_own_die(readings, map) }
-    }
-  }
-
-  var adds_die = List.filled(maps.size, false)
-  for _, readings in groups {
-    invariant adds_die.size == maps.size and every map in 0..maps.size {
-      if adds_die[map] {
-        any _, each in groups { has_own_die(each, map) }
-      }
-    }
-
-    mark_maps_with_own_die(readings, edit adds_die)
-  }
-
-  if adds_die.find(false) is some(at) {
-    fail Rejection { reason: "{maps[at].name}: it adds no dies, as other maps list them all" }
-  }
-}
-
+// Sets `adds_die[map]` for each map that lists a die of this wafer that no other map does.
 fn mark_maps_with_own_die(readings: [Reading], edit adds_die: List<Bool>) {
   proved require are_by_place(readings)
   claim adds_die.size == (old adds_die).size and every map in 0..adds_die.size {
@@ -41,6 +18,13 @@ fn mark_maps_with_own_die(readings: [Reading], edit adds_die: List<Bool>) {
     (map, end) = (readings[first].map, end_of_die(readings, first))
     if readings[first..end].all(reading => reading.map == map) { adds_die[map] = true }
     first = end
+  }
+}
+
+// Call this once every wafer's maps are marked.
+fn require_own_dies(maps: [Source], adds_die: [Bool]) {
+  if adds_die.find(false) is some(at) {
+    fail Rejection { reason: "{maps[at].name}: it adds no dies, as other maps list them all" }
   }
 }
 

@@ -14,7 +14,14 @@ fn place_of(die: Die) -> Int { Int(die.y) * 65_536 + die.x }
 
 // The sort is stable, so each die's readings stay in the upload's order.
 fn sort_by_place(take readings: List<Reading>) -> List<Reading> {
-  claim are_by_place(result) and gives_same_dies(result, old readings)
+  claim are_by_place(result)
+  claim every dies: List<Die> {
+    if are_last_readings(dies, result) { are_last_readings(dies, old readings) }
+  }
+
+  claim every map: Int {
+    if has_own_die(result, map) { has_own_die(old readings, map) }
+  }
 
   readings.sort_by_int(reading => place_of(reading.die))
   prove every at in 0..(old readings).size {
@@ -28,7 +35,7 @@ fn sort_by_place(take readings: List<Reading>) -> List<Reading> {
   readings
 }
 
-// Returns where the readings end of the die whose first one is at `first`.
+// A die's readings begin at `first`. This returns where they end.
 fn end_of_die(readings: [Reading], first: Size) -> Size {
   proved require are_by_place(readings), first < readings.size, starts_die(readings, first)
   claim first < result and starts_die(readings, result)
@@ -116,16 +123,6 @@ spec fn are_by_place(readings: [Reading]) -> Bool {
   every j in 0..readings.size {
     every i in 0..j { place_of(readings[i].die) <= place_of(readings[j].die) }
   }
-}
-
-// What's found of the sorted readings holds of the original ones too.
-spec fn gives_same_dies(sorted: [Reading], original: [Reading]) -> Bool {
-  every dies: List<Die> {
-    if are_last_readings(dies, sorted) { are_last_readings(dies, original) }
-  }
-    and every map: Int {
-      if has_own_die(sorted, map) { has_own_die(original, map) }
-    }
 }
 
 // The readings before `at` are all of earlier places than the rest.

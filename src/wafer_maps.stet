@@ -18,17 +18,15 @@ fn read_maps(maps: [Source]) -> List<Wafer> {
   }
 
   groups = group_readings(maps)
-  spec in_upload_order = groups
-  by_place = sort_each_by_place(groups)
-  wafers = list_wafers(maps, by_place)
-  require_own_dies(maps, by_place)
+  spec all = groups
+  wafers = list_wafers(maps, groups)
 
   prove if map_rows(maps) returns rows {
-    holds_rows(in_upload_order, rows)
+    holds_rows(all, rows)
       and has_last_readings(wafers, rows)
       and every map in 0..maps.size { adds_a_die(rows, map) }
   } by {
-    if map_rows(maps) returns rows { groups_follow_rows(in_upload_order, rows) }
+    if map_rows(maps) returns rows { groups_follow_rows(all, rows) }
   }
 
   wafers
@@ -89,21 +87,8 @@ fn add_reading(row: MapRow, map: MapNumber, edit groups: ReadingsByWafer) {
   if groups.size > max_wafers { fail TooManyWafers { mapped: groups.keys() } }
 }
 
-fn sort_each_by_place(take groups: ReadingsByWafer) -> ReadingsByWafer {
-  claim every name, _ in groups { result.has(name) }
-  claim every name, by_place in result {
-    are_by_place(by_place)
-      and groups.get(name) is some(readings)
-      and gives_same_dies(by_place, readings)
-  }
-
-  var sorted = ReadingsByWafer()
-  for name, readings in take groups { sorted[name] = sort_by_place(readings) }
-  sorted
-}
-
-fn list_wafers(maps: [Source], groups: ReadingsByWafer) -> List<Wafer> {
-  proved require every _, readings in groups { are_by_place(readings) }
+// This finishes one wafer at a time, so that its readings are freed as its dies take their place.
+fn list_wafers(maps: [Source], take groups: ReadingsByWafer) -> List<Wafer> {
   claim if succeeds {
     names_differ(result) and every name, _ in groups { has_wafer(result, name) }
   }
@@ -117,11 +102,26 @@ fn list_wafers(maps: [Source], groups: ReadingsByWafer) -> List<Wafer> {
     }
   }
 
-  var wafers = List<Wafer>()
-  for name, readings in groups {
-    wafers.push(Wafer { name, scrap: none, dies: keep_last(maps, name, readings) })
+  claim if succeeds {
+    every map in 0..maps.size {
+      any _, readings in groups { has_own_die(readings, map) }
+    }
   }
 
+  var wafers = List<Wafer>(), adds_die = List.filled(maps.size, false)
+  for name, readings in take groups {
+    invariant adds_die.size == maps.size and every map in 0..maps.size {
+      if adds_die[map] {
+        any _, each in old groups { has_own_die(each, map) }
+      }
+    }
+
+    by_place = sort_by_place(readings)
+    wafers.push(Wafer { name, scrap: none, dies: keep_last(maps, name, by_place) })
+    mark_maps_with_own_die(by_place, edit adds_die)
+  }
+
+  require_own_dies(maps, adds_die)
   wafers
 }
 

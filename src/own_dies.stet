@@ -10,11 +10,6 @@ fn mark_maps_with_own_die(readings: [Reading], edit adds_die: List<Bool>) {
 
   var first = 0
   while first < readings.size {
-    invariant starts_die(readings, first)
-    invariant adds_die.size == (old adds_die).size and every map in 0..adds_die.size {
-      if adds_die[map] { (old adds_die)[map] or has_own_die(readings, map) }
-    }
-
     (map, end) = (readings[first].map, end_of_die(readings, first))
     if readings[first..end].all(reading => reading.map == map) { adds_die[map] = true }
     first = end

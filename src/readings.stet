@@ -54,6 +54,7 @@ fn keep_last(maps: [Source], wafer: Str, readings: [Reading]) -> List<Die> {
 
   var dies = List<Die>(), first = 0
   while first < readings.size {
+    // The readings before `first` are of whole dies, and `dies` has just their last ones.
     invariant starts_die(readings, first)
     invariant every i in 0..first {
       if is_last_in_its_map(readings, i) { dies.has(readings[i].die) }
